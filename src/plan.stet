@@ -1,0 +1,133 @@
+// The contact plan: which nodes there are, and when each pair of them can talk.
+import shlex
+
+// A time on the virtual clock.
+pub type Tick = Int where it >= 0
+
+// A node's name or a bundle's id. Being one word, it can't be misread in a report.
+pub type Name = Text where is_word(it), "must be one word, with no spaces or control characters"
+
+fn is_word(text: Str) -> Bool {
+  not text.is_empty() and text.chars.all(c => not c.is_space() and not c.is_unsafe_to_print())
+}
+
+pub data Node { name: Name, program: Text, arguments: List<Text> }
+
+// Nodes `a` and `b` can send to each other at every tick from `first` to `last`, inclusive.
+pub data Contact { a: Name, b: Name, first: Tick, last: Tick, delay: Int }
+  where first <= last and 1 <= delay <= Int.max_value() - last
+
+pub fn Contact.is_open(self, tick: Int) -> Bool { @first <= tick <= @last }
+
+pub fn Contact.joins(self, one: Str, other: Str) -> Bool {
+  (@a == one and @b == other) or (@a == other and @b == one)
+}
+
+pub data Plan { nodes: List<Node>, contacts: List<Contact> }
+
+// The rehearsal's last tick, which is the latest that a bundle could arrive.
+pub fn Plan.last_tick(self) -> Tick {
+  @contacts.map(contact => contact.last + contact.delay).max() else 0
+}
+
+// `line` is none if the mistake is in the plan as a whole.
+pub data InvalidPlan { line: Int?, reason: Text }
+
+// Why a line is refused, before its number is known.
+type Mistake { reason: Text }
+
+type NumberedContact { line: Int, contact: Contact }
+
+pub fn parse(text: Str) -> Plan {
+  var nodes = Map<Text, Node>(), contacts = List<NumberedContact>()
+  for index, source in text.trim_prefix("\u{feff}").lines() {
+    line = index + 1
+    {
+      words = shlex.split(source, skip_comments: true)
+        else fail Mistake { reason: "a quote is left open, or the line ends with a backslash" }
+      match words.first() else continue {
+        "node" => add_node(edit nodes, parse_node(words))
+        "contact" => contacts.push(NumberedContact { line, contact: parse_contact(words) })
+        else => fail Mistake { reason: "expected a line that begins with `node` or `contact`" }
+      }
+    } catch mistake {
+      fail InvalidPlan { line, reason: mistake.reason }
+    }
+  }
+
+  if nodes.is_empty() {
+    fail InvalidPlan { line: none, reason: "the plan has no nodes" }
+  }
+
+  check_nodes_exist(nodes, contacts)
+  check_no_overlap(contacts)
+  Plan { nodes: nodes.values(), contacts: contacts.map(each => each.contact) }
+}
+
+fn add_node(edit nodes: Map<Text, Node>, node: Node) {
+  if nodes.has(node.name) {
+    fail Mistake { reason: "there's already a node {node.name}" }
+  }
+
+  nodes[node.name] = node
+}
+
+fn parse_node(words: [Text]) -> Node {
+  [_, name, program, ..] = words
+    else fail Mistake { reason: "expected `node NAME PROGRAM [ARGUMENT...]`" }
+
+  Node { name: parse_name(name), program, arguments: copy words[3..] }
+}
+
+fn parse_contact(words: [Text]) -> Contact {
+  [_, a, b, "from", from, "to", to, "delay", after] = words
+    else fail Mistake { reason: "expected `contact NODE NODE from TICK to TICK delay TICKS`" }
+
+  first = parse_ticks(from)
+  last = parse_ticks(to)
+  delay = parse_ticks(after)
+  if a == b {
+    fail Mistake { reason: "a contact has to join two different nodes" }
+  }
+
+  if first > last { fail Mistake { reason: "the contact ends before it begins" } }
+  if delay == 0 { fail Mistake { reason: "a delay has to be at least 1 tick" } }
+  if delay > Int.max_value() - last {
+    fail Mistake { reason: "a bundle would arrive later than the clock can count" }
+  }
+
+  Contact { a: parse_name(a), b: parse_name(b), first, last, delay }
+}
+
+fn parse_name(word: Text) -> Name {
+  Name.of(word)
+    else fail Mistake { reason: "a name has to be one word, with no spaces or control characters" }
+}
+
+fn parse_ticks(word: Str) -> Tick {
+  if word.to_int() is some(number) and number >= 0 { return number }
+  fail Mistake { reason: "expected a whole number of ticks, but found `{word}`" }
+}
+
+fn check_nodes_exist(nodes: Map<Text, Node>, contacts: [NumberedContact]) {
+  for NumberedContact { line, contact } in contacts {
+    for name in [contact.a, contact.b] {
+      if not nodes.has(name) { fail InvalidPlan { line, reason: "there's no node {name}" } }
+    }
+  }
+}
+
+// Two contacts that joined the same nodes at the same tick would leave that link's delay in doubt.
+fn check_no_overlap(contacts: [NumberedContact]) {
+  var latest = Map<(Text, Text), NumberedContact>()
+  for each in contacts.sorted_by(each => each.contact.first) {
+    Contact { a, b, first, .. } = each.contact
+    pair: (Text, Text) = if a < b { (a, b) } else { (b, a) }
+    if latest.put(pair, each) is some(earlier) and earlier.contact.last >= first {
+      fail InvalidPlan {
+        line: max(each.line, earlier.line),
+        reason: "the contact overlaps the one on line {min(each.line, earlier.line)}",
+      }
+    }
+  }
+}

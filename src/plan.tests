@@ -1,0 +1,84 @@
+const two_nodes = "node a router\nnode b router\n"
+
+fn refusal(text: Str) -> Text {
+  _ = parse(text) catch e { return "{e.line else 0}: {e.reason}" }
+  "accepted"
+}
+
+test "a plan lists nodes and contacts, in any order, with comments and quotes" {
+  plan = parse("""
+    # One pass.
+    contact ground sat from 2 to 5 delay 3  # It's a short one.
+
+    node ground python3 'my router.py' --fast
+    node sat ./router
+    """)
+  expect plan.nodes == [
+    Node { name: "ground", program: "python3", arguments: ["my router.py", "--fast"] },
+    Node { name: "sat", program: "./router", arguments: [] },
+  ]
+  expect plan.contacts == [Contact { a: "ground", b: "sat", first: 2, last: 5, delay: 3 }]
+}
+
+test "a plan may have a byte-order mark and CR LF" {
+  expect parse("\u{feff}node a router\r\nnode b router\r\n") == parse(two_nodes)
+}
+
+test "the last tick is the latest that a bundle could arrive" {
+  expect parse(two_nodes).last_tick() == 0
+  contacts = "contact a b from 0 to 1 delay 20\ncontact a b from 5 to 9 delay 1"
+  expect parse(two_nodes + contacts).last_tick() == 21
+}
+
+test refusal {
+  "# nothing"            => "0: the plan has no nodes"
+  "nodes a router"       => "1: expected a line that begins with `node` or `contact`"
+  "node a"               => "1: expected `node NAME PROGRAM [ARGUMENT...]`"
+  "node a 'router"       => "1: a quote is left open, or the line ends with a backslash"
+  "node 'a b' router"    => "1: a name has to be one word, with no spaces or control characters"
+  "node '' router"       => "1: a name has to be one word, with no spaces or control characters"
+  "node a x\n\nnode a y" => "3: there's already a node a"
+}
+
+fn contact_refusal(words: Str) -> Text { refusal("{two_nodes}contact {words}") }
+
+test contact_refusal {
+  "a b from 4 to 4 delay 1"                   => "accepted"
+  "a b 0 4 1"                                 => "3: expected `contact NODE NODE from TICK to TICK delay TICKS`"
+  "a c from 0 to 4 delay 1"                   => "3: there's no node c"
+  "c a from 0 to 4 delay 1"                   => "3: there's no node c"
+  "a a from 0 to 4 delay 1"                   => "3: a contact has to join two different nodes"
+  "a b from 5 to 4 delay 1"                   => "3: the contact ends before it begins"
+  "a b from 0 to 4 delay 0"                   => "3: a delay has to be at least 1 tick"
+  "a b from -1 to 4 delay 1"                  => "3: expected a whole number of ticks, but found `-1`"
+  "a b from 0 to 4 delay 1.5"                 => "3: expected a whole number of ticks, but found `1.5`"
+  "a b from 0 to 9223372036854775807 delay 1" => "3: a bundle would arrive later than the clock can count"
+  "a b from 4 to 9 delay 1\ncontact b a from 0 to 4 delay 2" => "4: the contact overlaps the one on line 3"
+}
+
+table Pair | words: Str | id: Int {
+  ab       | "a b"      | 0
+  ba       | "b a"      | 0
+  ac       | "a c"      | 1
+}
+
+type Short = Int where 0 <= it <= 9
+data Window { pair: Pair, first: Short, length: Short }
+
+test "a plan is refused just when two contacts join the same nodes at one tick" (
+  windows: List<Window>,
+) {
+  var text = two_nodes + "node c router\n", taken = Set<(Int, Int)>(), has_overlap = false
+  for Window { pair, first, length } in windows {
+    text += "contact {pair.words} from {first} to {first + length} delay 1\n"
+    for tick in first..=first + length {
+      if not taken.add((pair.id, tick)) { has_overlap = true }
+    }
+  }
+
+  if has_overlap {
+    expect refusal(text).contains("overlaps")
+  } else {
+    expect parse(text).contacts.size == windows.size
+  }
+}
