@@ -1,0 +1,66 @@
+import ./plan { Contact }
+
+const names: List<Name> = ["a", "b", "c"]
+
+fn one_link() -> Network {
+  Network.new([Contact { a: "a", b: "b", first: 0, last: 0, delay: 1 }])
+}
+
+fn lines(network: Network, take parcels: List<Parcel>) -> Text {
+  tick_messages(names, network, parcels).map(message => message.line()).join("")
+}
+
+test "both ends of an open link are told about it" {
+  expect lines(one_link(), []).lines() == [
+    `{"tick":0,"node":"a","links":[{"to":"b","delay":1}],"arrived":[],"returned":[]}`,
+    `{"tick":0,"node":"b","links":[{"to":"a","delay":1}],"arrived":[],"returned":[]}`,
+    `{"tick":0,"node":"c","links":[],"arrived":[],"returned":[]}`,
+  ]
+}
+
+test "a bundle is handed to the neighbor, or back to its sender, with its payload" {
+  var network = one_link()
+  create = `"create":[{"id":"x","destination":"c"},{"id":"y","destination":"c"}]`
+  send = `"send":[{"id":"x","to":"b","payload":"one\ntwo"},{"id":"y","to":"c","payload":"é"}]`
+  expect parse_ack("\{\"ack\":0,{send},{create}}").apply("a", edit network) == []
+
+  parcels = network.advance()
+  expect lines(network, parcels).lines() == [
+    `{"tick":1,"node":"a","links":[],"arrived":[],"returned":[{"id":"y","to":"c","payload":"é"}]}`,
+    `{"tick":1,"node":"b","links":[],"arrived":[{"id":"x","source":"a","destination":"c","from":"a","payload":"one\ntwo"}],"returned":[]}`,
+    `{"tick":1,"node":"c","links":[],"arrived":[],"returned":[]}`,
+  ]
+}
+
+test "an acknowledgement needs only its tick" { expect parse_ack(`{"ack":7}`) == Ack { tick: 7 } }
+
+test "a line that isn't an acknowledgement is refused" {
+  line = each(
+    "",
+    "starting up",
+    `{}`,
+    `{"ack":-1}`,
+    `{"ack":0,"sends":[]}`,
+    `{"ack":0,"send":[{"id":"x"}]}`,
+    `{"ack":0,"create":[{"id":"two words","destination":"b"}]}`,
+  )
+  expect parse_ack(line) fails json.Error { .. }
+}
+
+test "a part that's refused doesn't hold up the rest" {
+  var network = one_link()
+  ack = Ack {
+    tick: 0,
+    create: ["x", "x", "y"].map(id => Create { id, destination: "b" }),
+    send: ["z", "x"].map(id => Send { id, to: "b" }),
+    drop: ["x", "y"].map(id => Drop { id }),
+  }
+
+  expect ack.apply("a", edit network) == [
+    Refused { id: "x", verb: "create", refusal: :id_taken },
+    Refused { id: "z", verb: "send", refusal: :not_held },
+    Refused { id: "x", verb: "drop", refusal: :not_held },
+  ]
+  expect network.bundles["x"].fate(0) is :on_link(_)
+  expect network.bundles["y"].fate(0) is :dropped(_, _)
+}
