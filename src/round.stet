@@ -1,0 +1,56 @@
+// The nodes' answers to one tick. A node is known here by its position in the plan.
+import exec { ExitStatus }
+import ./plan { Tick }
+import ./protocol { Ack }
+
+// Why a node's answer stops the rehearsal.
+pub type Problem =
+  | missed_deadline
+  | ended(ExitStatus)
+  | unreadable(line: Text, reason: Text)
+  | wrong_tick(Tick)
+  | extra_line(Text)
+
+// A node has both if it went on talking after its acknowledgement.
+pub data Answer { ack: Ack? = none, problem: Problem? = none }
+
+pub fn Answer.is_awaited(self) -> Bool { @ack is none and @problem is none }
+
+pub type Round { pub readonly tick: Tick, pub readonly answers: List<Answer> }
+
+pub fn Round.new(tick: Tick, node_count: Size) -> Round {
+  Round { tick, answers: List.filled(node_count, Answer {}) }
+}
+
+// Takes a line that the node printed. Only a node's first problem is kept.
+pub fn Round.hear(edit self, node: Int, line: [u8]) {
+  edit answer = @answers[node]
+  if answer.problem is not none { return }
+  if answer.ack is not none {
+    answer.problem = :extra_line(line.utf8_lossy())
+    return
+  }
+
+  ack = protocol.parse_ack(line) catch e {
+    answer.problem = :unreadable(line.utf8_lossy(), "{e}")
+    return
+  }
+
+  if ack.tick == @tick { answer.ack = ack } else { answer.problem = :wrong_tick(ack.tick) }
+}
+
+// Stops waiting for the node, unless it has answered already.
+pub fn Round.give_up_on(edit self, node: Int, problem: Problem) {
+  if @answers[node].is_awaited() { @answers[node].problem = problem }
+}
+
+pub fn Round.expire(edit self) {
+  for node in 0..@answers.size { @give_up_on(node, :missed_deadline) }
+}
+
+pub fn Round.is_waiting(self) -> Bool { @answers.any(answer => answer.is_awaited()) }
+
+// Whether the clock may move on.
+pub fn Round.is_acknowledged(self) -> Bool {
+  @answers.all(answer => answer.ack is not none and answer.problem is none)
+}
