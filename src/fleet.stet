@@ -1,0 +1,106 @@
+// The nodes' processes. A node is known here by its position in the plan.
+import children { Children }
+import exec { ExitStatus }
+import streams { LineReader }
+import system
+import tasks
+import ./plan { Node, Tick }
+import ./protocol { TickMessage }
+import ./round { Round }
+
+// How long a node that's being stopped has between SIGTERM and SIGKILL.
+pub const grace = 1s
+
+type Member { output: LineReader, exit: ExitStatus? = none }
+
+pub type Fleet { processes: Children<Int>, members: List<Member> }
+
+// A node that can't be started shows up in the first round, as one that has ended.
+pub fn Fleet.start(nodes: [Node]) -> Fleet {
+  options = exec.Start {
+    input: :pipe,
+    output: :pipe,
+    error: :inherit,
+    group: :tree(0s),  // A node may be a script, and what it starts has to end with it.
+  }
+
+  var processes = Children<Int>.new(system.no_limit)
+  starts =
+    tasks.map(nodes, node => exec.start(exec.any_program(node.program, node.arguments), options))
+  for node, started in take starts {
+    if not processes.add(node, started, stop: exec.StopOptions { grace }) {
+      panic("each node has a position of its own")
+    }
+  }
+
+  members = nodes.map(_ => Member { output: LineReader.new(system.no_limit) })
+  Fleet { processes, members }
+}
+
+// Queues the message, which `collect` then writes.
+pub fn Fleet.tell(edit self, node: Int, message: TickMessage) {
+  match @processes.send(node, message.line()) {
+    :queued => {}
+    :closed => {}  // The node can't read it, so `collect` reports its exit or its silence.
+    :full => panic("a node's queue has no limit")
+  }
+}
+
+// Waits until each node has answered `tick`, has ended or has missed the deadline. One bad answer
+// doesn't end the wait, so the round doesn't depend on who answers first. If the task is canceled,
+// the round may still be waiting.
+pub fn Fleet.collect(edit self, tick: Tick, deadline: Duration) -> Round {
+  var round = Round.new(tick, @members.size)
+  for node, member in @members {
+    if member.exit is some(status) { round.give_up_on(node, :ended(status)) }
+  }
+
+  began = Clock.monotonic()
+  while round.is_waiting() and not tasks.is_canceled() {
+    // The pipes are read once more after time is up, so a stall here isn't blamed on a node.
+    time_left = max(deadline - (Clock.monotonic() - began), 0s)
+    tasks.limit_waits(time_left, () => @processes.wait())
+    while @processes.next() is some(event) { @handle(event, edit round) }
+    if time_left == 0s { round.expire() }
+  }
+
+  round
+}
+
+fn Fleet.handle(edit self, take event: children.Event<Int>, edit round: Round) {
+  match take event {
+    :output(node, chunk) => {
+      var unread = chunk
+      edit output = @members[node].output
+      while (output.next_from_buffer(edit unread, false) catch _ { panic("lines have no limit") }) {
+        round.hear(node, output.line())
+      }
+    }
+    :exited(node, result) => {
+      @members[node].exit = result.status
+      round.give_up_on(node, :ended(result.status))
+    }
+    :error(_, _) | :writable(_) => {}  // Errors aren't piped, and a queue is never full.
+  }
+}
+
+// Ends each node's input, which asks it to exit, and stops any that's still running after `time`.
+// Returns how each node ended, which is none if the task was canceled first.
+pub fn Fleet.finish(edit self, time: Duration) -> List<ExitStatus?> {
+  for node in 0..@members.size {
+    @processes.close(node)
+    @processes.set_time_limit(node, time)
+  }
+
+  while not @processes.is_empty() and not tasks.is_canceled() {
+    @processes.wait()
+    while @processes.next() is some(event) {
+      if event is :exited(node, result) { @members[node].exit = result.status }
+    }
+  }
+
+  @members.map(member => member.exit)
+}
+
+// Stops the nodes that are still running, and waits until they're gone.
+pub fn Fleet.stop(edit self) { @processes.stop_all() }
