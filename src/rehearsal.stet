@@ -1,0 +1,67 @@
+// Plays a plan, one tick at a time.
+import exec { ExitStatus }
+import ./fleet { Fleet }
+import ./network { Network, Parcel }
+import ./plan { Name, Plan }
+import ./protocol { Refused }
+import ./round { Problem, Round }
+
+// What a node did that stopped the rehearsal.
+pub type Fault = bad_answer(Name, Problem) | bad_request(Name, Refused)
+
+// A node that acknowledged every tick, and then didn't exit cleanly.
+pub data BadExit { node: Name, status: ExitStatus }
+
+pub type Ending = finished(List<BadExit>) | stopped(List<Fault>) | interrupted
+
+pub data Outcome { ending: Ending, network: Network }
+
+// `deadline` is the real time that the nodes have to acknowledge each tick, and to exit at the end.
+pub fn run(plan: Plan, deadline: Duration) -> Outcome {
+  var fleet = Fleet.start(plan.nodes), network = Network.new(plan.contacts)
+  ending = play(plan, edit fleet, edit network, deadline)
+  fleet.stop()
+  Outcome { ending, network }
+}
+
+fn play(plan: Plan, edit fleet: Fleet, edit network: Network, deadline: Duration) -> Ending {
+  names = plan.nodes.map(node => node.name)
+  last_tick = plan.last_tick()
+  var due = List<Parcel>()
+  loop {
+    for node, message in protocol.tick_messages(names, network, due) { fleet.tell(node, message) }
+    round = fleet.collect(network.now, deadline)
+    faults = carry_out(round, names, edit network)
+    if not faults.is_empty() { return :stopped(faults) }
+    if not round.is_acknowledged() { return :interrupted }
+    if network.now == last_tick { return :finished(bad_exits(names, fleet.finish(deadline))) }
+    due = network.advance()
+  }
+}
+
+// Does what the nodes asked, in the plan's order and not the order in which they answered. That
+// includes a tick that stops the rehearsal, so the bundles that were created in it are reported.
+fn carry_out(round: Round, names: [Name], edit network: Network) -> List<Fault> {
+  var faults = List<Fault>()
+  for node, answer in round.answers {
+    name = names[node]
+    if answer.ack is some(ack) {
+      for refused in ack.apply(name, edit network) { faults.push(:bad_request(name, refused)) }
+    }
+
+    if answer.problem is some(problem) { faults.push(:bad_answer(name, problem)) }
+  }
+
+  faults
+}
+
+fn bad_exits(names: [Name], exits: [ExitStatus?]) -> List<BadExit> {
+  var bad = List<BadExit>()
+  for node, exit in exits {
+    if exit is some(status) and status != :exited(0) {
+      bad.push(BadExit { node: names[node], status })
+    }
+  }
+
+  bad
+}
