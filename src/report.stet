@@ -1,0 +1,128 @@
+// The report that's printed at the end.
+import exec { ExitStatus }
+import printf
+import unicode
+import ./network { Bundle, Fate }
+import ./plan { Name, Tick }
+import ./protocol { Refused }
+import ./rehearsal { Fault, Outcome }
+import ./round { Problem }
+
+// How much of a node's stray line is quoted, which is enough to find where it was printed.
+const quoted_bytes = 80
+
+const headings: List<Text> = [
+  "BUNDLE", "SOURCE", "DESTINATION", "CREATED", "FATE", "TOOK", "RETURNS", "ROUTE",
+]
+
+pub fn text(outcome: Outcome) -> Text {
+  now = outcome.network.now
+  bundles = outcome.network.bundles
+  var report = ""
+  for line in ending_lines(outcome) { report.add("{printf.replace_control_chars(line)}\n") }
+  if bundles.is_empty() { return report + "\nNo bundles were created.\n" }
+
+  rows = [headings] + bundles.map((id, bundle) => row(id, bundle, now))
+  "{report}\n{unicode.format_table(rows, [])}\n{totals(bundles, now)}"
+}
+
+fn ending_lines(outcome: Outcome) -> List<Text> {
+  now = outcome.network.now
+  match outcome.ending {
+    :finished(bad_exits) => ["The rehearsal finished at tick {now}."]
+      + bad_exits.map(exit => "  After that, node {exit.node} {describe_exit(exit.status)}.")
+    :stopped(faults) => ["The rehearsal stopped at tick {now}."]
+      + faults.map(fault => "  Node {describe_fault(fault)}.")
+    :interrupted => ["The rehearsal was interrupted at tick {now}."]
+  }
+}
+
+fn describe_fault(fault: Fault) -> Text {
+  match fault {
+    :bad_answer(node, problem) => "{node} {describe_problem(problem)}"
+    :bad_request(node, Refused { id, verb, refusal }) => {
+      reason = match refusal {
+        :id_taken => "that id is taken"
+        :not_held => "doesn't hold it"
+      }
+
+      "{node} tried to {verb} bundle {id}, but {reason}"
+    }
+  }
+}
+
+fn describe_problem(problem: Problem) -> Text {
+  match problem {
+    :missed_deadline => "missed the acknowledgement deadline"
+    :ended(status) => "didn't acknowledge: it {describe_exit(status)}"
+    :unreadable(line, reason) => "printed {quote(line)}, which isn't an acknowledgement: {reason}"
+    :wrong_tick(tick) => "acknowledged tick {tick} instead"
+    :extra_line(line) => "printed {quote(line)} after its acknowledgement"
+  }
+}
+
+fn describe_exit(status: ExitStatus) -> Text {
+  match status {
+    :exited(code) => "exited with code {code}"
+    :killed(signal) => "was killed by signal {signal}"
+    :not_runnable => "couldn't be started (not a program)"
+    :failed(cause) => "couldn't be started ({cause})"
+    :timed_out => "didn't exit in time, and was stopped"
+    :needs_terminal => "tried to use the terminal"
+    :too_large | :canceled => "was stopped"
+  }
+}
+
+fn quote(line: Str) -> Text {
+  "`{line.first_bytes(quoted_bytes)}{if line.size > quoted_bytes { "..." } else { "" }}`"
+}
+
+fn row(id: Name, bundle: Bundle, now: Tick) -> List<Text> {
+  fate = bundle.fate(now)
+  took = if delivery_time(bundle, now) is some(ticks) { "{ticks}" } else { "-" }
+  var route: Text = bundle.source
+  for hop in bundle.hops { route.add(" [{hop.sent}-{hop.arrives}] {hop.to}") }
+
+  // A reason may be long, so it goes in the last column, where it doesn't widen the other rows.
+  if fate is :dropped(_, drop) and not drop.reason.is_empty() { route.add(" ({drop.reason})") }
+  if fate is :on_link(_) { route.add(" (the clock stopped first)") }
+
+  [
+    id,
+    bundle.source,
+    bundle.destination,
+    "{bundle.created}",
+    describe_fate(fate),
+    took,
+    "{bundle.return_count}",
+    route,
+  ]
+}
+
+fn describe_fate(fate: Fate) -> Text {
+  match fate {
+    :delivered(tick) => "delivered at {tick}"
+    :held(node) => "held by {node}"
+    :dropped(node, drop) => "dropped by {node} at {drop.tick}"
+    :on_link(_) => "dropped in flight"
+  }
+}
+
+// The ticks from the bundle's creation to its delivery, if it has been delivered.
+fn delivery_time(bundle: Bundle, now: Tick) -> Int? {
+  if bundle.fate(now) is :delivered(tick) { tick - bundle.created } else { none }
+}
+
+fn totals(bundles: Map<Name, Bundle>, now: Tick) -> Text {
+  times = bundles.filter_map((_, bundle) => delivery_time(bundle, now))
+  held = bundles.count((_, bundle) => bundle.fate(now) is :held(_))
+  dropped = bundles.count((_, bundle) => bundle.fate(now) is :dropped(_, _) | :on_link(_))
+  var lines =
+    "Bundles: {bundles.size} created, {times.size} delivered, {held} held, {dropped} dropped\n"
+  if times.min() is some(shortest) and times.max() is some(longest) {
+    mean = (F64(times.sum()) / F64(times.size)).to_fixed(1)
+    lines.add("Delivery time in ticks: shortest {shortest}, mean {mean}, longest {longest}\n")
+  }
+
+  lines
+}
