@@ -1,24 +1,47 @@
-// rehearse PLAN
+// rehearse PLAN [--deadline DURATION]
+//
+// Exits with 0 if the rehearsal finished, 1 if a node stopped it, 2 if the plan or an option is
+// wrong, and 3 if the report couldn't be written.
 import cli
 import io
+import sockets
 import system
+import ./fleet
 import ./plan
+import ./rehearsal
+import ./report
 
-// Reads a contact plan.
-data Options { plan: cli.File }
+// Runs each node of a contact plan as a process, and plays the plan on a shared virtual clock.
+data Options {
+  plan: cli.File,
+  deadline: Deadline = 10s,  // the real time that nodes have to acknowledge each tick
+}
 
-Options is cli.Cli { plan as "PLAN" }
+Options is cli.Cli { plan as "PLAN", deadline as "--deadline DURATION" }
 
-fn refuse(message: Str) -> u8 { io.report(2, "rehearse: {system.unquoted_line(message)}") }
+type Deadline = Duration where it > 0s, "has to be more than 0s"
+
+// How long after a signal the harness may take to stop its nodes.
+const cleanup_time = fleet.grace + 10s
+
+fn complain(exit_code: u8, message: Str) -> u8 {
+  io.report(exit_code, "rehearse: {system.unquoted_line(message)}")
+}
 
 fn main() -> u8 {
   options = cli.read<Options>("rehearse") catch e { return cli.report(e) }
-  text = io.read_text(options.plan.path()) catch e { return refuse(e.unquoted()) }
+  text = io.read_text(options.plan.path()) catch e { return complain(2, e.unquoted()) }
   contact_plan = plan.parse(text) catch e {
     place = if e.line is some(line) { "{options.plan}:{line}" } else { "{options.plan}" }
-    return refuse("{place}: {e.reason}")
+    return complain(2, "{place}: {e.reason}")
   }
 
-  Console.print("The plan runs from tick 0 to tick {contact_plan.last_tick()}.")
-  0
+  // A signal only cuts the rehearsal short, so its bundles are still accounted for.
+  (outcome, received) = sockets.until_signal([:int, :term, :hup], cleanup_time, () => {
+    rehearsal.run(contact_plan, options.deadline)
+  })
+
+  io.write_stdout(report.text(outcome)) catch e { return complain(3, "the report was lost: {e}") }
+  if received is some(signal) { Signals.exit_with_signal(signal) }
+  if outcome.ending is :finished(_) { 0 } else { 1 }
 }

@@ -1,28 +1,105 @@
-// These tests run the real main on a simulated machine.
-import server/scenarios { CommandResult, run_command }
+// These tests run the real main on a simulated machine, with nodes that follow scripts.
+import exec { Script, ScriptStep }
+import server/scenarios { CommandResult, run_command, start_command, wait }
 
 with scenarios
 
-fn rehearse(text: Str) -> CommandResult {
-  var outcome = CommandResult {}
-  scenarios.run(main, autostart: false, files: [("plan", text)], () => {
-    outcome = run_command("plan")
+const one_contact = """
+  node a router --name a
+  node b 'other router'
+  contact a b from 0 to 0 delay 1
+  """
+
+fn with_plan(text: Str, scene: fn()) {
+  scenarios.run(main, autostart: false, files: [("plan", text)], scene)
+}
+
+fn answer(line: Str) -> List<ScriptStep> { [:read_until("\n"), :stdout("{line}\n")] }
+
+// Node a sends a bundle to b, which takes `pause` to acknowledge the first tick.
+fn register_nodes(pause: Duration) {
+  sends = `{"ack":0,"create":[{"id":"x","destination":"b"}],"send":[{"id":"x","to":"b"}]}`
+  rest = answer(`{"ack":1}`) + [:read_to_end]
+  slow: List<ScriptStep> = [:sleep(pause)]
+  Exec.register("router", Script { steps: answer(sends) + rest })
+  Exec.register("other router", Script { steps: slow + answer(`{"ack":0}`) + rest })
+}
+
+test "a rehearsal that finishes prints its report and exits with 0" {
+  with_plan(one_contact, () => {
+    register_nodes(pause: 9s)
+    stdout = """
+      The rehearsal finished at tick 1.
+
+      BUNDLE  SOURCE  DESTINATION  CREATED  FATE            TOOK  RETURNS  ROUTE
+      x       a       b            0        delivered at 1  1     0        a [0-1] b
+
+      Bundles: 1 created, 1 delivered, 0 held, 0 dropped
+      Delivery time in ticks: shortest 1, mean 1.0, longest 1
+
+      """
+    expect run_command("plan") == CommandResult { stdout }
+    expect Exec.calls == [["router", "--name", "a"], ["other router"]]
   })
-
-  outcome
 }
 
-test "a plan is read" {
-  expect rehearse("node a x\nnode b x\ncontact a b from 0 to 3 delay 2")
-    == CommandResult { stdout: "The plan runs from tick 0 to tick 5.\n" }
+test "a node that misses the deadline is named, and the exit code is 1" {
+  with_plan(one_contact, () => {
+    register_nodes(pause: 3s)
+    stdout = """
+      The rehearsal stopped at tick 0.
+        Node b missed the acknowledgement deadline.
+
+      BUNDLE  SOURCE  DESTINATION  CREATED  FATE               TOOK  RETURNS  ROUTE
+      x       a       b            0        dropped in flight  -     0        a [0-1] b (the clock stopped first)
+
+      Bundles: 1 created, 0 delivered, 0 held, 1 dropped
+
+      """
+    expect run_command("plan --deadline 2s") == CommandResult { exit_code: 1, stdout }
+  })
 }
 
-test "a mistake in the plan is reported with its line" {
-  expect rehearse("node a x\ncontact a b from 0 to 3 delay 2")
-    == CommandResult { exit_code: 2, stderr: "rehearse: plan:2: there's no node b\n" }
+test "Ctrl-C stops the nodes, and the report still comes" {
+  with_plan(one_contact, () => {
+    register_nodes(pause: 1h)
+    harness = start_command("plan")
+    wait(2s)
+    harness.signal(:int)
+    expect harness.wait_for_exit(5s) == 130
+    expect harness.stdout().starts_with("The rehearsal was interrupted at tick 0.\n\n")
+    expect harness.stdout().contains("1 created, 0 delivered, 0 held, 1 dropped")
+    expect Exec.signals.count(signal => signal == :term) == 2
+  })
+}
+
+test "a report that can't be written is an error" {
+  with_plan(one_contact, () => {
+    register_nodes(pause: 1s)
+    harness = start_command("plan")
+    harness.close_output()
+    expect harness.wait_for_exit(1m) == 3
+  })
+}
+
+test "a mistake in the plan is reported with its line, and no node is started" {
+  with_plan("node a x\ncontact a b from 0 to 3 delay 2", () => {
+    expect run_command("plan")
+      == CommandResult { exit_code: 2, stderr: "rehearse: plan:2: there's no node b\n" }
+    expect Exec.calls == []
+  })
 }
 
 test "a plan with no nodes is refused" {
-  expect rehearse("")
-    == CommandResult { exit_code: 2, stderr: "rehearse: plan: the plan has no nodes\n" }
+  with_plan("", () => {
+    expect run_command("plan")
+      == CommandResult { exit_code: 2, stderr: "rehearse: plan: the plan has no nodes\n" }
+  })
+}
+
+test "a deadline of no time is refused" {
+  with_plan(one_contact, () => {
+    refusal = run_command("plan --deadline 0s")
+    expect refusal.exit_code == 2 and refusal.stderr.contains("has to be more than 0s")
+  })
 }
