@@ -1,5 +1,5 @@
 #!/bin/sh
-# Tests the output and exit codes of the built program, $PROGRAM. It runs in an empty folder.
+# Tests the built program, $PROGRAM, with real child processes. It runs in an empty folder.
 set -eu
 
 # Runs a command, saves what it prints in the files out and err, and checks its exit code.
@@ -9,7 +9,7 @@ expect_exit() {
   code=0
   "$@" > out 2> err || code=$?
   if [ "$code" != "$expected_code" ]; then
-    echo "$*: expected exit code $expected_code, but got $code: $(cat err)"
+    echo "$*: expected exit code $expected_code, but got $code: $(cat out err)"
     exit 1
   fi
 }
@@ -18,8 +18,74 @@ expect_text() {
   grep -qF -- "$2" "$1" || { echo "expected '$2' in $1, but got: $(cat "$1")"; exit 1; }
 }
 
+expect_gone() {
+  if kill -0 "$(cat "$1")" 2> /dev/null; then echo "the process in $1 is still running"; exit 1; fi
+}
+
 expect_exit 2 "$PROGRAM" missing
 expect_text err 'no such file or folder'
 
 expect_exit 0 "$PROGRAM" --help
 expect_text out usage
+
+# The example in README.md.
+ln -s "$(dirname "$0")/../examples" examples
+expect_exit 0 "$PROGRAM" examples/relay.plan
+diff - out <<'END'
+The rehearsal finished at tick 21.
+
+BUNDLE   SOURCE  DESTINATION  CREATED  FATE                 TOOK  RETURNS  ROUTE
+oslo-1   oslo    perth        0        delivered at 12      12    0        oslo [2-3] sat [10-12] perth
+oslo-2   oslo    perth        1        dropped by sat at 7  -     0        oslo [2-3] sat (expired)
+perth-1  perth   oslo         4        delivered at 19      15    0        perth [10-12] sat [18-19] oslo
+perth-2  perth   oslo         13       held by perth        -     0        perth
+
+Bundles: 4 created, 2 delivered, 1 held, 1 dropped
+Delivery time in ticks: shortest 12, mean 13.5, longest 15
+END
+
+# It acknowledges tick 0, and then hangs, in a process of its own that ignores SIGTERM.
+cat > hangs.sh <<'END'
+trap '' TERM
+read -r message
+echo '{"ack":0,"create":[{"id":"x","destination":"good"}]}'
+read -r message
+sleep 100 &
+echo $! > sleeper
+wait
+END
+cat > hangs.plan <<'END'
+node good python3 examples/router.py
+node stuck sh hangs.sh
+contact good stuck from 0 to 5 delay 1
+END
+
+expect_exit 1 "$PROGRAM" hangs.plan --deadline 4s
+expect_text out 'The rehearsal stopped at tick 1.'
+expect_text out 'Node stuck missed the acknowledgement deadline.'
+expect_text out 'held by stuck'
+expect_gone sleeper
+
+rm sleeper
+"$PROGRAM" hangs.plan --deadline 30s > out &
+harness=$!
+for _ in $(seq 200); do [ -s sleeper ] || sleep 0.1; done
+kill -TERM $harness
+code=0
+wait $harness 2> /dev/null || code=$?
+[ $code = 143 ]
+expect_text out 'The rehearsal was interrupted at tick 1.'
+expect_text out 'held by stuck'
+expect_gone sleeper
+
+cat > broken.plan <<'END'
+node absent ./no-such-program
+node crashes sh -c 'echo out of fuel >&2; exit 7'
+node chatty yes
+END
+
+expect_exit 1 "$PROGRAM" broken.plan
+expect_text out "Node absent didn't acknowledge: it couldn't be started (no such file or folder)."
+expect_text out "Node crashes didn't acknowledge: it exited with code 7."
+expect_text out "Node chatty printed \`y\`, which isn't an acknowledgement"
+expect_text err 'out of fuel'
