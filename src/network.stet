@@ -1,5 +1,5 @@
 // The virtual clock, the links that are open, and where every bundle is.
-import ./plan { Contact, Name, Tick }
+import ./plan { Contact, Name, Plan, Tick }
 
 // One crossing of a link.
 pub data Hop { from: Name, to: Name, sent: Tick, arrives: Tick }
@@ -39,6 +39,27 @@ pub fn Bundle.is_in_hand(self, node: Name, now: Tick) -> Bool {
 // A bundle as it was sent. It's handed to `to`, or back to `from` if the link was closed.
 pub data Parcel { id: Name, from: Name, to: Name, payload: Text, is_returned: Bool }
 
+spec fn recipient(parcel: Parcel) -> Name {
+  if parcel.is_returned { parcel.from } else { parcel.to }
+}
+
+// The spec's words for an open link. It doesn't call Contact's methods, so it checks those too.
+spec fn can_talk(contact: Contact, from: Name, to: Name, tick: Int) -> Bool {
+  contact.first <= tick
+    and tick <= contact.last
+    and ((from == contact.a and to == contact.b) or (from == contact.b and to == contact.a))
+}
+
+spec fn follows_plan(hop: Hop, contacts: [Contact]) -> Bool {
+  any contact in contacts {
+    can_talk(contact, hop.from, hop.to, hop.sent) and hop.arrives == hop.sent + contact.delay
+  }
+}
+
+spec fn due_at(parcels: Map<Tick, List<Parcel>>, tick: Tick) -> [Parcel] {
+  if parcels.get(tick) is some(due) { due } else { [] }
+}
+
 // Why a node can't do what it asked with a bundle.
 pub type Refusal = id_taken | not_held
 
@@ -49,26 +70,88 @@ pub type Network {
   pub readonly bundles: Map<Name, Bundle>,  // In the order they were created. None is ever removed.
   pub readonly parcels: Map<Tick, List<Parcel>>,  // By the tick at which they're handed over.
 }
+  claim @open == @contacts.filter(contact => contact.is_open(@now))
+
+  // A bundle only crosses a contact that was open when it was sent, and takes that contact's delay.
+  claim every _, bundle in @bundles {
+    every hop in bundle.hops { follows_plan(hop, @contacts) }
+  }
+
+  // A bundle that no node has is in exactly one parcel, which is due at the bundle's tick.
+  claim every id, bundle in @bundles {
+    bundle.due <= @now or due_at(@parcels, bundle.due).count(parcel => parcel.id == id) == 1
+  }
+
+  // No parcel is overdue, or would bring a bundle to a second node or at another tick.
+  claim every tick, due in @parcels {
+    every parcel in due {
+      tick > @now
+        and @bundles.get(parcel.id) is some(bundle)
+        and bundle.due == tick
+        and bundle.node() == recipient(parcel)
+        and bundle.drop is none
+    }
+  }
+
+  // No bundle vanishes, or changes where it's from or going.
+  claim every method {
+    every id, before in old @bundles {
+      @bundles.get(id) is some(after)
+        and after.source == before.source
+        and after.destination == before.destination
+        and after.created == before.created
+    }
+  }
 
 pub fn Network.new(take contacts: List<Contact>) -> Network {
+  claim result.now == 0 and result.contacts == old contacts and result.bundles.is_empty()
+
   open = contacts.filter(contact => contact.is_open(0))
   Network { contacts, now: 0, open, bundles: Map(), parcels: Map() }
 }
 
 // Moves the clock on by one tick, and returns the parcels that are due then, oldest first.
 pub fn Network.advance(edit self) -> List<Parcel> {
+  claim @now == old @now + 1 and identical(@bundles, old @bundles)
+  claim result == due_at(old @parcels, @now)
+
   @now += 1
   @open = @contacts.filter(contact => contact.is_open(@now))
   @parcels.swap_remove(@now) else []
 }
 
 pub fn Network.create(edit self, source: Name, id: Name, destination: Name) {
+  claim fails == (old @bundles).has(id)
+  claim if succeeds {
+    @bundles.get(id) is some(bundle) and bundle.is_in_hand(source, @now)
+  }
+
   if @bundles.has(id) { fail Refusal.id_taken }
   @bundles[id] = Bundle { source, destination, created: @now, due: @now }
 }
 
 // Puts the bundle on the link to `to`. If that's closed, `from` gets it back at the next tick.
 pub fn Network.send(edit self, from: Name, id: Name, to: Name, payload: Str) {
+  claim succeeds == ((old @bundles).get(id) is some(bundle) and bundle.is_in_hand(from, @now))
+  claim if fails { identical(self, old self) }
+  claim every other: Name {
+    other == id or @bundles.get(other) == (old @bundles).get(other)
+  }
+
+  // It crosses the link if any contact allows that, and otherwise comes back at the next tick.
+  claim if succeeds {
+    before = (old @bundles)[id]
+    after = @bundles[id]
+    is_open = any contact in @contacts { can_talk(contact, from, to, @now) }
+    parcel = Parcel { id, from, to, payload, is_returned: not is_open }
+    due_at(@parcels, after.due).last() == parcel
+      and if is_open {
+        after.hops == before.hops + [Hop { from, to, sent: @now, arrives: after.due }]
+      } else {
+        after.hops == before.hops and after.due == @now + 1
+      }
+  }
+
   edit bundle = @bundles.get(id) else fail Refusal.not_held
   if not bundle.is_in_hand(from, @now) { fail Refusal.not_held }
 
@@ -86,7 +169,23 @@ pub fn Network.send(edit self, from: Name, id: Name, to: Name, payload: Str) {
 }
 
 pub fn Network.drop(edit self, node: Name, id: Name, reason: Str) {
+  claim succeeds == ((old @bundles).get(id) is some(bundle) and bundle.is_in_hand(node, @now))
+  claim if succeeds {
+    @bundles[id].fate(@now) == :dropped(node, Drop { tick: @now, reason })
+  }
+
+  claim if fails { identical(self, old self) }
+  claim every other: Name {
+    other == id or @bundles.get(other) == (old @bundles).get(other)
+  }
+
   edit bundle = @bundles.get(id) else fail Refusal.not_held
   if not bundle.is_in_hand(node, @now) { fail Refusal.not_held }
   bundle.drop = Drop { tick: @now, reason }
+}
+
+// A rehearsal that reaches its last tick leaves no bundle on a link.
+pub proof fn links_are_empty_at_the_end(plan: Plan, network: Network) {
+  require network.contacts == plan.contacts and network.now == plan.last_tick()
+  claim every _, bundle in network.bundles { bundle.fate(network.now) is not :on_link(_) }
 }

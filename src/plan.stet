@@ -27,6 +27,8 @@ pub data Plan { nodes: List<Node>, contacts: List<Contact> }
 
 // The rehearsal's last tick, which is the latest that a bundle could arrive.
 pub fn Plan.last_tick(self) -> Tick {
+  claim every contact in @contacts { contact.last + contact.delay <= result }
+
   @contacts.map(contact => contact.last + contact.delay).max() else 0
 }
 
