@@ -17,6 +17,8 @@ pub type Fleet { processes: Children<Int>, members: List<Member> }
 
 // A node that can't be started shows up in the first round, as one that has ended.
 pub fn Fleet.start(nodes: [Node]) -> Fleet {
+  claim result.size() == nodes.size
+
   options = exec.Start {
     input: :pipe,
     output: :pipe,
@@ -37,6 +39,8 @@ pub fn Fleet.start(nodes: [Node]) -> Fleet {
   Fleet { processes, members }
 }
 
+pub fn Fleet.size(self) -> Size { @members.size }
+
 // Queues the message, which `collect` then writes.
 pub fn Fleet.tell(edit self, node: Int, message: TickMessage) {
   match @processes.send(node, message.line()) {
@@ -50,6 +54,8 @@ pub fn Fleet.tell(edit self, node: Int, message: TickMessage) {
 // doesn't end the wait, so the round doesn't depend on who answers first. If the task is canceled,
 // the round may still be waiting.
 pub fn Fleet.collect(edit self, tick: Tick, deadline: Duration) -> Round {
+  claim result.tick == tick and result.answers.size == @size() and @size() == (old self).size()
+
   var round = Round.new(tick, @members.size)
   for node, member in @members {
     if member.exit is some(status) { round.give_up_on(node, :ended(status)) }

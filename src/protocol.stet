@@ -34,6 +34,8 @@ pub fn tick_messages(
   network: Network,
   take parcels: List<Parcel>,
 ) -> List<TickMessage> {
+  claim every message in result { message.tick == network.now }
+
   var messages = Map.of(names, node => (node, TickMessage { tick: network.now, node }))
   for contact in network.open {
     messages[contact.a].links.push(Link { to: contact.b, delay: contact.delay })

@@ -24,11 +24,46 @@ pub fn run(plan: Plan, deadline: Duration) -> Outcome {
   Outcome { ending, network }
 }
 
+spec fn is_acknowledged_by(node_count: Int, tick: Int) -> Bool {
+  any Fleet.collect(_, _, _) returned round {
+    round.answers.size == node_count
+      and every answer in round.answers { answer.ack is some(ack) and ack.tick == tick }
+  }
+}
+
 fn play(plan: Plan, edit fleet: Fleet, edit network: Network, deadline: Duration) -> Ending {
+  proved require fleet.size() == plan.nodes.size
+  proved require network.now == 0 and network.contacts == plan.contacts
+
+  // No node is told about a tick until every node has acknowledged the one before.
+  claim before Fleet.tell(_, _, message) {
+    message.tick == 0 or is_acknowledged_by(plan.nodes.size, message.tick - 1)
+  }
+
+  // A rehearsal only counts as finished once every node has acknowledged the plan's last tick.
+  claim if result is :finished(_) {
+    network.contacts == plan.contacts
+      and network.now == plan.last_tick()
+      and is_acknowledged_by(plan.nodes.size, network.now)
+  }
+
+  // A node whose answer was late or wrong stops the rehearsal, and is named.
+  claim every Fleet.collect(_, _, _) returned round {
+    every node, answer in round.answers {
+      if answer.problem is some(problem) {
+        result is :stopped(faults) and faults.has(:bad_answer(plan.nodes[node].name, problem))
+      }
+    }
+  }
+
   names = plan.nodes.map(node => node.name)
   last_tick = plan.last_tick()
   var due = List<Parcel>()
   loop {
+    invariant fleet.size() == plan.nodes.size and network.contacts == plan.contacts
+    invariant network.now == 0 or is_acknowledged_by(plan.nodes.size, network.now - 1)
+    invariant every Fleet.collect(_, _, _) returned round { round.is_acknowledged() }
+
     for node, message in protocol.tick_messages(names, network, due) { fleet.tell(node, message) }
     round = fleet.collect(network.now, deadline)
     faults = carry_out(round, names, edit network)
@@ -42,6 +77,12 @@ fn play(plan: Plan, edit fleet: Fleet, edit network: Network, deadline: Duration
 // Does what the nodes asked, in the plan's order and not the order in which they answered. That
 // includes a tick that stops the rehearsal, so the bundles that were created in it are reported.
 fn carry_out(round: Round, names: [Name], edit network: Network) -> List<Fault> {
+  proved require names.size == round.answers.size
+  claim network.now == old network.now and network.contacts == old network.contacts
+  claim every node, answer in round.answers {
+    if answer.problem is some(problem) { result.has(:bad_answer(names[node], problem)) }
+  }
+
   var faults = List<Fault>()
   for node, answer in round.answers {
     name = names[node]

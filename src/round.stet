@@ -17,13 +17,21 @@ pub data Answer { ack: Ack? = none, problem: Problem? = none }
 pub fn Answer.is_awaited(self) -> Bool { @ack is none and @problem is none }
 
 pub type Round { pub readonly tick: Tick, pub readonly answers: List<Answer> }
+  claim every answer in @answers {
+    if answer.ack is some(ack) { ack.tick == @tick }
+  }
 
 pub fn Round.new(tick: Tick, node_count: Size) -> Round {
+  claim result.answers.size == node_count and result.answers.all(answer => answer == Answer {})
+
   Round { tick, answers: List.filled(node_count, Answer {}) }
 }
 
 // Takes a line that the node printed. Only a node's first problem is kept.
 pub fn Round.hear(edit self, node: Int, line: [u8]) {
+  // No node can answer for another.
+  claim every other, answer in old @answers { other == node or @answers[other] == answer }
+
   edit answer = @answers[node]
   if answer.problem is not none { return }
   if answer.ack is not none {
@@ -45,6 +53,12 @@ pub fn Round.give_up_on(edit self, node: Int, problem: Problem) {
 }
 
 pub fn Round.expire(edit self) {
+  // Every node that has said nothing is blamed, and no other.
+  claim every node, answer in old @answers {
+    @answers[node]
+      == if answer == Answer {} { Answer { problem: :missed_deadline } } else { answer }
+  }
+
   for node in 0..@answers.size { @give_up_on(node, :missed_deadline) }
 }
 
