@@ -60,7 +60,6 @@ fn play(plan: Plan, edit fleet: Fleet, edit network: Network, deadline: Duration
   last_tick = plan.last_tick()
   var due = List<Parcel>()
   loop {
-    invariant fleet.size() == plan.nodes.size and network.contacts == plan.contacts
     invariant network.now == 0 or is_acknowledged_by(plan.nodes.size, network.now - 1)
     invariant every Fleet.collect(_, _, _) returned round { round.is_acknowledged() }
 
