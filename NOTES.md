@@ -12,4 +12,18 @@
 3. A bundle arrives exactly the link's delay after it was sent.
 4. Every bundle ends as delivered, held by a node, or reported as dropped. None vanishes, and none is in two places.
 5. A node that misses an acknowledgement deadline stops the rehearsal, and the report names it.
-6. Nodes that give the same answers get the same report, whichever of them answers first.
+6. Nodes that give the same answers, one to each tick, get the same report, whichever of them answers first.
+
+## Other rules
+- A tick's answers are carried out in the plan's order of nodes. Within an answer, creates come first, then sends, then drops. Bundles that reach a node at one tick are listed in the order they were sent.
+- A bundle that's on a link still arrives if the contact closes meanwhile. Links have no limit on capacity.
+- Sending to oneself, or to a name that isn't in the plan, is sending over a closed link.
+- A destination needn't be in the plan. A bundle that a node addresses to itself is only delivered if it comes back over a link.
+- A payload belongs to one hop, so a node passes it on itself, and may change it.
+- A bundle that's on its way back to its sender when the rehearsal ends is reported as held by that sender.
+- When a node does wrong, the others still have until the deadline, and the report names every node that did wrong in that tick.
+- In the tick that stops a rehearsal, each acknowledgement is still carried out, apart from the parts that are refused. A line that's late, malformed, for another tick or extra isn't carried out, so it creates no bundles.
+- An unknown field makes an acknowledgement malformed.
+- A node that exits after acknowledging a tick is blamed at the next one. An extra line is blamed at the tick in which it's read.
+- After the last tick, nodes have the deadline's time to exit, and what they print is ignored. One that fails or has to be stopped then is noted in the report, and the exit code is still 0.
+- Stopping a node sends SIGTERM to it and what it started, and SIGKILL a second later.
