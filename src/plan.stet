@@ -23,7 +23,28 @@ pub fn Contact.joins(self, one: Str, other: Str) -> Bool {
   (@a == one and @b == other) or (@a == other and @b == one)
 }
 
-pub data Plan { nodes: List<Node>, contacts: List<Contact> }
+// Whether both contacts join the same two nodes at some tick.
+spec fn overlap(one: Contact, other: Contact) -> Bool {
+  ((one.a == other.a and one.b == other.b) or (one.a == other.b and one.b == other.a))
+    and one.first <= other.last
+    and other.first <= one.last
+}
+
+pub spec fn has_node(nodes: [Node], name: Name) -> Bool {
+  any node in nodes { node.name == name }
+}
+
+// Only `parse` makes a plan, so the rest of the harness can rely on these claims.
+pub type Plan { pub readonly nodes: List<Node>, pub readonly contacts: List<Contact> }
+  claim not @nodes.is_empty() and @nodes.all_distinct(node => node.name)
+  claim every contact in @contacts {
+    contact.a != contact.b and has_node(@nodes, contact.a) and has_node(@nodes, contact.b)
+  }
+
+  // No two contacts overlap, so an open link has just one delay.
+  claim every i in 0..@contacts.size {
+    every j in 0..i { not overlap(@contacts[i], @contacts[j]) }
+  }
 
 // The rehearsal's last tick, which is the latest that a bundle could arrive.
 pub fn Plan.last_tick(self) -> Tick {
@@ -43,6 +64,9 @@ type NumberedContact { line: Int, contact: Contact }
 pub fn parse(text: Str) -> Plan {
   var nodes = Map<Text, Node>(), contacts = List<NumberedContact>()
   for index, source in text.trim_prefix("\u{feff}").lines() {
+    invariant every name, node in nodes { node.name == name }
+    invariant every each in contacts { each.contact.a != each.contact.b }
+
     line = index + 1
     {
       words = shlex.split(source, skip_comments: true)
@@ -82,6 +106,8 @@ fn parse_node(words: [Text]) -> Node {
 }
 
 fn parse_contact(words: [Text]) -> Contact {
+  claim if succeeds { result.a != result.b }
+
   [_, a, b, "from", from, "to", to, "delay", after] = words
     else fail Mistake { reason: "expected `contact NODE NODE from TICK to TICK delay TICKS`" }
 
@@ -112,6 +138,9 @@ fn parse_ticks(word: Str) -> Tick {
 }
 
 fn check_nodes_exist(nodes: Map<Text, Node>, contacts: [NumberedContact]) {
+  claim succeeds
+    == every each in contacts { nodes.has(each.contact.a) and nodes.has(each.contact.b) }
+
   for NumberedContact { line, contact } in contacts {
     for name in [contact.a, contact.b] {
       if not nodes.has(name) { fail InvalidPlan { line, reason: "there's no node {name}" } }
@@ -119,13 +148,35 @@ fn check_nodes_exist(nodes: Map<Text, Node>, contacts: [NumberedContact]) {
   }
 }
 
+// The contact's nodes, in an order that doesn't depend on how the plan wrote them.
+fn Contact.pair(self) -> (Text, Text) {
+  if @a < @b { (@a, @b) } else { (@b, @a) }
+}
+
+spec fn are_apart(contacts: [NumberedContact]) -> Bool {
+  every i in 0..contacts.size {
+    every j in 0..i { not overlap(contacts[i].contact, contacts[j].contact) }
+  }
+}
+
 // Two contacts that joined the same nodes at the same tick would leave that link's delay in doubt.
 fn check_no_overlap(contacts: [NumberedContact]) {
+  claim succeeds == are_apart(contacts)
+
   var latest = Map<(Text, Text), NumberedContact>()
-  for each in contacts.sorted_by(each => each.contact.first) {
-    Contact { a, b, first, .. } = each.contact
-    pair: (Text, Text) = if a < b { (a, b) } else { (b, a) }
-    if latest.put(pair, each) is some(earlier) and earlier.contact.last >= first {
+  in_order = contacts.sorted_by(each => each.contact.first)
+  for at, each in in_order {
+    invariant are_apart(in_order[..at])
+    invariant every done in in_order[..at] {
+      latest.get(done.contact.pair()) is some(kept) and kept.contact.last >= done.contact.last
+    }
+
+    invariant every pair, kept in latest {
+      kept.contact.pair() == pair and in_order[..at].has(kept)
+    }
+
+    if latest.put(each.contact.pair(), each) is some(earlier)
+        and earlier.contact.last >= each.contact.first {
       fail InvalidPlan {
         line: max(each.line, earlier.line),
         reason: "the contact overlaps the one on line {min(each.line, earlier.line)}",
