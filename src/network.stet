@@ -1,5 +1,5 @@
 // The virtual clock, the links that are open, and where every bundle is.
-import ./plan { Contact, Name, Plan, Tick }
+import ./plan { Contact, Name, Plan, Tick, has_node }
 
 // One crossing of a link.
 pub data Hop { from: Name, to: Name, sent: Tick, arrives: Tick }
@@ -43,17 +43,8 @@ spec fn recipient(parcel: Parcel) -> Name {
   if parcel.is_returned { parcel.from } else { parcel.to }
 }
 
-// The spec's words for an open link. It doesn't call Contact's methods, so it checks those too.
-spec fn can_talk(contact: Contact, from: Name, to: Name, tick: Int) -> Bool {
-  contact.first <= tick
-    and tick <= contact.last
-    and ((from == contact.a and to == contact.b) or (from == contact.b and to == contact.a))
-}
-
-spec fn follows_plan(hop: Hop, contacts: [Contact]) -> Bool {
-  any contact in contacts {
-    can_talk(contact, hop.from, hop.to, hop.sent) and hop.arrives == hop.sent + contact.delay
-  }
+spec fn follows_plan(hop: Hop, plan: Plan) -> Bool {
+  plan.delay(hop.from, hop.to, hop.sent) is some(delay) and hop.arrives == hop.sent + delay
 }
 
 spec fn due_at(parcels: Map<Tick, List<Parcel>>, tick: Tick) -> [Parcel] {
@@ -64,18 +55,20 @@ spec fn due_at(parcels: Map<Tick, List<Parcel>>, tick: Tick) -> [Parcel] {
 pub type Refusal = id_taken | not_held
 
 pub type Network {
-  pub readonly contacts: List<Contact>,
+  pub readonly plan: Plan,
   pub readonly now: Tick,
   pub readonly open: List<Contact>,
   pub readonly bundles: Map<Name, Bundle>,  // In the order they were created. None is ever removed.
   pub readonly parcels: Map<Tick, List<Parcel>>,  // By the tick at which they're handed over.
 }
-  claim @open == @contacts.filter(contact => contact.is_open(@now))
+  claim @open == @plan.contacts.filter(contact => contact.is_open(@now))
 
   // A bundle only crosses a contact that was open when it was sent, and takes that contact's delay.
   claim every _, bundle in @bundles {
-    every hop in bundle.hops { follows_plan(hop, @contacts) }
+    every hop in bundle.hops { follows_plan(hop, @plan) }
   }
+
+  claim every _, bundle in @bundles { has_node(@plan.nodes, bundle.node()) }
 
   // A bundle that no node has is in exactly one parcel, which is due at the bundle's tick.
   claim every id, bundle in @bundles {
@@ -93,6 +86,8 @@ pub type Network {
     }
   }
 
+  claim every method { @plan == old @plan }
+
   // No bundle vanishes, or changes where it's from or going.
   claim every method {
     every id, before in old @bundles {
@@ -103,11 +98,11 @@ pub type Network {
     }
   }
 
-pub fn Network.new(take contacts: List<Contact>) -> Network {
-  claim result.now == 0 and result.contacts == old contacts and result.bundles.is_empty()
+pub fn Network.new(take plan: Plan) -> Network {
+  claim result.now == 0 and result.plan == old plan and result.bundles.is_empty()
 
-  open = contacts.filter(contact => contact.is_open(0))
-  Network { contacts, now: 0, open, bundles: Map(), parcels: Map() }
+  open = plan.contacts.filter(contact => contact.is_open(0))
+  Network { plan, now: 0, open, bundles: Map(), parcels: Map() }
 }
 
 // Moves the clock on by one tick, and returns the parcels that are due then, oldest first.
@@ -116,11 +111,12 @@ pub fn Network.advance(edit self) -> List<Parcel> {
   claim result == due_at(old @parcels, @now)
 
   @now += 1
-  @open = @contacts.filter(contact => contact.is_open(@now))
+  @open = @plan.contacts.filter(contact => contact.is_open(@now))
   @parcels.swap_remove(@now) else []
 }
 
 pub fn Network.create(edit self, source: Name, id: Name, destination: Name) {
+  proved require has_node(@plan.nodes, source)
   claim fails == (old @bundles).has(id)
   claim if succeeds {
     @bundles.get(id) is some(bundle) and bundle.is_in_hand(source, @now)
@@ -142,13 +138,14 @@ pub fn Network.send(edit self, from: Name, id: Name, to: Name, payload: Str) {
   claim if succeeds {
     before = (old @bundles)[id]
     after = @bundles[id]
-    is_open = any contact in @contacts { can_talk(contact, from, to, @now) }
-    parcel = Parcel { id, from, to, payload, is_returned: not is_open }
-    due_at(@parcels, after.due).last() == parcel
-      and if is_open {
-        after.hops == before.hops + [Hop { from, to, sent: @now, arrives: after.due }]
+    delay = @plan.delay(from, to, @now)
+    parcel = Parcel { id, from, to, payload, is_returned: delay is none }
+    after.due == @now + (delay else 1)
+      and due_at(@parcels, after.due).last() == parcel
+      and if delay is none {
+        after.hops == before.hops
       } else {
-        after.hops == before.hops and after.due == @now + 1
+        after.hops == before.hops + [Hop { from, to, sent: @now, arrives: after.due }]
       }
   }
 
@@ -185,7 +182,7 @@ pub fn Network.drop(edit self, node: Name, id: Name, reason: Str) {
 }
 
 // A rehearsal that reaches its last tick leaves no bundle on a link.
-pub proof fn links_are_empty_at_the_end(plan: Plan, network: Network) {
-  require network.contacts == plan.contacts and network.now == plan.last_tick()
+pub proof fn links_are_empty_at_the_end(network: Network) {
+  require network.now == network.plan.last_tick()
   claim every _, bundle in network.bundles { bundle.fate(network.now) is not :on_link(_) }
 }

@@ -1,12 +1,15 @@
-const contacts: List<Contact> = [
-  Contact { a: "a", b: "b", first: 0, last: 1, delay: 3 },
-  Contact { a: "b", b: "a", first: 2, last: 6, delay: 1 },
-  Contact { a: "b", b: "c", first: 3, last: 5, delay: 2 },
-]
+const three_contacts = """
+  node a router
+  node b router
+  node c router
+  contact a b from 0 to 1 delay 3
+  contact b a from 2 to 6 delay 1
+  contact b c from 3 to 5 delay 2
+  """
 
 // A network at `tick`, in which node a holds the bundle x, which is for c.
 fn holding_at(tick: Int) -> Network {
-  var network = Network.new(contacts)
+  var network = Network.new(plan.parse(three_contacts))
   network.create("a", "x", "c")
   network.run_to(tick)
   network

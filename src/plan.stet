@@ -23,6 +23,13 @@ pub fn Contact.joins(self, one: Str, other: Str) -> Bool {
   (@a == one and @b == other) or (@a == other and @b == one)
 }
 
+// The spec's words for an open link. It doesn't call Contact's methods, so it checks those too.
+pub spec fn can_talk(contact: Contact, from: Name, to: Name, tick: Int) -> Bool {
+  contact.first <= tick
+    and tick <= contact.last
+    and ((from == contact.a and to == contact.b) or (from == contact.b and to == contact.a))
+}
+
 // Whether both contacts join the same two nodes at some tick.
 spec fn overlap(one: Contact, other: Contact) -> Bool {
   ((one.a == other.a and one.b == other.b) or (one.a == other.b and one.b == other.a))
@@ -45,6 +52,17 @@ pub type Plan { pub readonly nodes: List<Node>, pub readonly contacts: List<Cont
   claim every i in 0..@contacts.size {
     every j in 0..i { not overlap(@contacts[i], @contacts[j]) }
   }
+
+// The delay of the link between two nodes at `tick`, which is none if it's closed.
+pub spec fn Plan.delay(self, from: Name, to: Name, tick: Int) -> Int? {
+  claim (result is none) == every contact in @contacts { not can_talk(contact, from, to, tick) }
+  claim every contact in @contacts {
+    if can_talk(contact, from, to, tick) { result == contact.delay }
+  }
+
+  contact = try @contacts.first_where(contact => can_talk(contact, from, to, tick))
+  contact.delay
+}
 
 // The rehearsal's last tick, which is the latest that a bundle could arrive.
 pub fn Plan.last_tick(self) -> Tick {

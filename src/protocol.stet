@@ -1,7 +1,7 @@
 // What the harness and a node say to each other, which is one line of JSON each way in a tick.
 import json { Json }
 import ./network { Network, Parcel, Refusal }
-import ./plan { Name, Tick }
+import ./plan { Name, Tick, has_node }
 
 pub data TickMessage {
   tick: Tick,
@@ -28,15 +28,14 @@ pub fn TickMessage.line(self) -> Text { json.encode(self) + "\n" }
 // It's strict, since a bundle under a misspelled field would otherwise be lost without a word.
 pub fn parse_ack(line: [u8]) -> Ack { json.decode_strict<Ack>(line) }
 
-// What to tell each of `names` at the network's current tick, when `parcels` are due.
-pub fn tick_messages(
-  names: [Name],
-  network: Network,
-  take parcels: List<Parcel>,
-) -> List<TickMessage> {
+// What to tell each node at the network's current tick, when `parcels` are due.
+pub fn tick_messages(network: Network, take parcels: List<Parcel>) -> List<TickMessage> {
   claim every message in result { message.tick == network.now }
 
-  var messages = Map.of(names, node => (node, TickMessage { tick: network.now, node }))
+  var messages = Map.of(
+    network.plan.nodes,
+    node => (node.name, TickMessage { tick: network.now, node: node.name }),
+  )
   for contact in network.open {
     messages[contact.a].links.push(Link { to: contact.b, delay: contact.delay })
     messages[contact.b].links.push(Link { to: contact.a, delay: contact.delay })
@@ -67,6 +66,8 @@ pub data Refused { id: Name, verb: Text, refusal: Refusal }
 // Does what `node` asked. A part that's refused doesn't hold up the rest, so every bundle that the
 // node created is still in the report.
 pub fn Ack.apply(self, node: Name, edit network: Network) -> List<Refused> {
+  proved require has_node(network.plan.nodes, node)
+
   var refused = List<Refused>()
   for Create { id, destination } in @create {
     network.create(node, id, destination) catch refusal {

@@ -1,13 +1,9 @@
-import ./plan { Contact }
-
-const names: List<Name> = ["a", "b", "c"]
-
 fn one_link() -> Network {
-  Network.new([Contact { a: "a", b: "b", first: 0, last: 0, delay: 1 }])
+  Network.new(plan.parse("node a x\nnode b x\nnode c x\ncontact a b from 0 to 0 delay 1"))
 }
 
 fn lines(network: Network, take parcels: List<Parcel>) -> Text {
-  tick_messages(names, network, parcels).map(message => message.line()).join("")
+  tick_messages(network, parcels).map(message => message.line()).join("")
 }
 
 test "both ends of an open link are told about it" {

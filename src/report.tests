@@ -1,12 +1,14 @@
 import ./network { Network }
-import ./plan { Contact }
 import ./rehearsal { BadExit, Ending }
 
 test "each bundle has a row with its fate, its delivery time and its route" {
-  var network = Network.new([
-    Contact { a: "a", b: "b", first: 0, last: 9, delay: 1 },
-    Contact { a: "b", b: "c", first: 1, last: 9, delay: 2 },
-  ])
+  var network = Network.new(plan.parse("""
+    node a router
+    node b router
+    node c router
+    contact a b from 0 to 9 delay 1
+    contact b c from 1 to 9 delay 2
+    """))
   for id in ["far", "stale", "stuck"] { network.create("a", id, "c") }
   network.send("a", "far", "b", "")
   network.send("a", "stale", "b", "")
@@ -39,7 +41,9 @@ test "each bundle has a row with its fate, its delivery time and its route" {
 }
 
 fn lines_for(ending: Ending) -> List<Text> {
-  text(Outcome { ending, network: Network.new([]) }).lines().map(line => "{line}")
+  text(Outcome { ending, network: Network.new(plan.parse("node a router")) })
+    .lines()
+    .map(line => "{line}")
 }
 
 test "the report says how the rehearsal ended, even with no bundles" {
