@@ -6,18 +6,67 @@ pub data Hop { from: Name, to: Name, sent: Tick, arrives: Tick }
 
 pub data Drop { tick: Tick, reason: Text }
 
-pub data Bundle {
-  source: Name,
-  destination: Name,
-  created: Tick,
-  hops: List<Hop> = [],
-  due: Tick,              // Until this tick, it's on a link or on its way back to its sender.
-  return_count: Int = 0,  // How often it was sent over a closed link.
-  drop: Drop? = none,
+pub type Bundle {
+  pub readonly source: Name,
+  pub readonly destination: Name,
+  pub readonly created: Tick,
+  pub readonly hops: List<Hop> = [],
+  pub readonly due: Tick,  // Until this tick, it's on a link or on its way back to its sender.
+  pub readonly return_count: Int = 0,  // How often it was sent over a closed link.
+  pub readonly drop: Drop? = none,
+}
+  // It's never in two places: each hop leaves from where the one before arrived, and no earlier.
+  claim if @hops.first() is some(hop) { hop.from == @source }
+  claim every i in 1..@hops.size { @hops[i].from == @hops[i - 1].to }
+  claim every i, hop in @hops {
+    every earlier in 0..i { @hops[earlier].arrives <= hop.sent }
+  }
+  claim @created <= @due and every hop in @hops { @created <= hop.sent < hop.arrives <= @due }
+
+  // Once it's on a link to its destination, it isn't sent again or dropped.
+  claim every i, hop in @hops {
+    if hop.to == @destination {
+      i == @hops.size - 1 and @drop is none and hop.arrives == @due
+    }
+  }
+
+// These three say from the whole route what the code works out from its last hop. They don't call
+// Bundle's methods, so that they check them.
+pub spec fn is_delivered_at(bundle: Bundle, tick: Int) -> Bool {
+  any hop in bundle.hops { hop.to == bundle.destination and hop.arrives == tick }
+}
+
+pub spec fn is_held(bundle: Bundle, now: Int) -> Bool {
+  bundle.drop is none
+    and every hop in bundle.hops { hop.arrives <= now and hop.to != bundle.destination }
+}
+
+spec fn ends_at(bundle: Bundle, node: Name) -> Bool {
+  ([bundle.source] + bundle.hops.map(hop => hop.to))[bundle.hops.size] == node
+}
+
+// Whether `node` has the bundle itself, and isn't waiting to get it back.
+pub spec fn may_use(node: Name, bundle: Bundle, now: Int) -> Bool {
+  is_held(bundle, now) and ends_at(bundle, node) and bundle.due <= now
+}
+
+// Whether `after` is the same bundle as `before`, with nothing that has happened to it undone.
+pub spec fn continues(before: Bundle, after: Bundle) -> Bool {
+  after.source == before.source
+    and after.destination == before.destination
+    and after.created == before.created
+    and before.hops.is_prefix_of(after.hops)
+    and (before.drop is none or after == before)
+}
+
+pub spec fn keeps_all(before: Map<Name, Bundle>, after: Map<Name, Bundle>) -> Bool {
+  every id, bundle in before { after.get(id) is some(later) and continues(bundle, later) }
 }
 
 // The node that the bundle is at, or is on its way to.
 pub fn Bundle.node(self) -> Name {
+  claim ends_at(self, result)
+
   if @hops.last() is some(hop) { hop.to } else { @source }
 }
 
@@ -25,6 +74,13 @@ pub type Fate = delivered(Tick) | held(Name) | dropped(Name, Drop) | on_link(Hop
 
 // What has become of the bundle by `now`. One that's being returned counts as its sender's.
 pub fn Bundle.fate(self, now: Tick) -> Fate {
+  claim match result {
+    :delivered(tick) => is_delivered_at(self, tick) and tick <= now
+    :held(node) => is_held(self, now) and ends_at(self, node)
+    :dropped(node, drop) => @drop == drop and ends_at(self, node)
+    :on_link(hop) => @drop is none and @hops.last() == hop and hop.arrives > now
+  }
+
   if @drop is some(drop) { return :dropped(@node(), drop) }
   hop = @hops.last() else return :held(@source)
   if hop.arrives > now { return :on_link(hop) }
@@ -33,6 +89,8 @@ pub fn Bundle.fate(self, now: Tick) -> Fate {
 
 // Whether `node` may send or drop the bundle at `now`.
 pub fn Bundle.is_in_hand(self, node: Name, now: Tick) -> Bool {
+  claim result == may_use(node, self, now)
+
   @due <= now and @fate(now) == :held(node)
 }
 
@@ -88,15 +146,8 @@ pub type Network {
 
   claim every method { @plan == old @plan }
 
-  // No bundle vanishes, or changes where it's from or going.
-  claim every method {
-    every id, before in old @bundles {
-      @bundles.get(id) is some(after)
-        and after.source == before.source
-        and after.destination == before.destination
-        and after.created == before.created
-    }
-  }
+  // No bundle vanishes, changes where it's from or going, loses a hop or comes back from a drop.
+  claim every method { keeps_all(old @bundles, @bundles) }
 
 pub fn Network.new(take plan: Plan) -> Network {
   claim result.now == 0 and result.plan == old plan and result.bundles.is_empty()
@@ -119,7 +170,13 @@ pub fn Network.create(edit self, source: Name, id: Name, destination: Name) {
   proved require has_node(@plan.nodes, source)
   claim fails == (old @bundles).has(id)
   claim if succeeds {
-    @bundles.get(id) is some(bundle) and bundle.is_in_hand(source, @now)
+    @bundles.get(id) == Bundle { source, destination, created: @now, due: @now }
+      and may_use(source, @bundles[id], @now)
+  }
+
+  claim if fails { identical(self, old self) }
+  claim every other: Name {
+    other == id or @bundles.get(other) == (old @bundles).get(other)
   }
 
   if @bundles.has(id) { fail Refusal.id_taken }
@@ -128,7 +185,7 @@ pub fn Network.create(edit self, source: Name, id: Name, destination: Name) {
 
 // Puts the bundle on the link to `to`. If that's closed, `from` gets it back at the next tick.
 pub fn Network.send(edit self, from: Name, id: Name, to: Name, payload: Str) {
-  claim succeeds == ((old @bundles).get(id) is some(bundle) and bundle.is_in_hand(from, @now))
+  claim succeeds == ((old @bundles).get(id) is some(bundle) and may_use(from, bundle, @now))
   claim if fails { identical(self, old self) }
   claim every other: Name {
     other == id or @bundles.get(other) == (old @bundles).get(other)
@@ -143,9 +200,10 @@ pub fn Network.send(edit self, from: Name, id: Name, to: Name, payload: Str) {
     after.due == @now + (delay else 1)
       and due_at(@parcels, after.due).last() == parcel
       and if delay is none {
-        after.hops == before.hops
+        after.hops == before.hops and after.return_count == before.return_count + 1
       } else {
         after.hops == before.hops + [Hop { from, to, sent: @now, arrives: after.due }]
+          and after.return_count == before.return_count
       }
   }
 
@@ -166,9 +224,9 @@ pub fn Network.send(edit self, from: Name, id: Name, to: Name, payload: Str) {
 }
 
 pub fn Network.drop(edit self, node: Name, id: Name, reason: Str) {
-  claim succeeds == ((old @bundles).get(id) is some(bundle) and bundle.is_in_hand(node, @now))
+  claim succeeds == ((old @bundles).get(id) is some(bundle) and may_use(node, bundle, @now))
   claim if succeeds {
-    @bundles[id].fate(@now) == :dropped(node, Drop { tick: @now, reason })
+    @bundles[id] == Bundle { ..(old @bundles)[id], drop: Drop { tick: @now, reason } }
   }
 
   claim if fails { identical(self, old self) }
@@ -184,5 +242,15 @@ pub fn Network.drop(edit self, node: Name, id: Name, reason: Str) {
 // A rehearsal that reaches its last tick leaves no bundle on a link.
 pub proof fn links_are_empty_at_the_end(network: Network) {
   require network.now == network.plan.last_tick()
+  claim every _, bundle in network.bundles {
+    every hop in bundle.hops { hop.arrives <= network.now }
+  }
+
   claim every _, bundle in network.bundles { bundle.fate(network.now) is not :on_link(_) }
+}
+
+// A bundle that has been delivered stays delivered, at the same tick and by the same route.
+pub proof fn delivery_is_final(before: Bundle, after: Bundle, tick: Tick, now: Tick) {
+  require continues(before, after) and is_delivered_at(before, tick) and tick <= now
+  claim after.hops == before.hops and after.fate(now) == :delivered(tick)
 }
