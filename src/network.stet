@@ -41,7 +41,7 @@ pub spec fn is_held(bundle: Bundle, now: Int) -> Bool {
     and every hop in bundle.hops { hop.arrives <= now and hop.to != bundle.destination }
 }
 
-spec fn ends_at(bundle: Bundle, node: Name) -> Bool {
+pub spec fn ends_at(bundle: Bundle, node: Name) -> Bool {
   ([bundle.source] + bundle.hops.map(hop => hop.to))[bundle.hops.size] == node
 }
 
@@ -97,7 +97,7 @@ pub fn Bundle.is_in_hand(self, node: Name, now: Tick) -> Bool {
 // A bundle as it was sent. It's handed to `to`, or back to `from` if the link was closed.
 pub data Parcel { id: Name, from: Name, to: Name, payload: Text, is_returned: Bool }
 
-spec fn recipient(parcel: Parcel) -> Name {
+pub spec fn recipient(parcel: Parcel) -> Name {
   if parcel.is_returned { parcel.from } else { parcel.to }
 }
 
@@ -156,10 +156,22 @@ pub fn Network.new(take plan: Plan) -> Network {
   Network { plan, now: 0, open, bundles: Map(), parcels: Map() }
 }
 
+// Whether `parcels` has each bundle that's due now just once, for the right node, and no other.
+pub spec fn are_due(parcels: [Parcel], network: Network) -> Bool {
+  every parcel in parcels {
+    network.bundles.get(parcel.id) is some(bundle)
+      and bundle.due == network.now
+      and ends_at(bundle, recipient(parcel))
+  }
+    and every id, bundle in network.bundles {
+      bundle.due != network.now or parcels.count(parcel => parcel.id == id) == 1
+    }
+}
+
 // Moves the clock on by one tick, and returns the parcels that are due then, oldest first.
 pub fn Network.advance(edit self) -> List<Parcel> {
   claim @now == old @now + 1 and identical(@bundles, old @bundles)
-  claim result == due_at(old @parcels, @now)
+  claim result == due_at(old @parcels, @now) and are_due(result, self)
 
   @now += 1
   @open = @plan.contacts.filter(contact => contact.is_open(@now))

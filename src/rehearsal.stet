@@ -33,7 +33,7 @@ spec fn is_acknowledged_by(node_count: Int, tick: Int) -> Bool {
 
 fn play(plan: Plan, edit fleet: Fleet, edit network: Network, deadline: Duration) -> Ending {
   proved require fleet.size() == plan.nodes.size
-  proved require network.now == 0 and network.plan == plan
+  proved require network.now == 0 and network.plan == plan and network.bundles.is_empty()
 
   // No node is told about a tick until every node has acknowledged the one before.
   claim before Fleet.tell(_, _, message) {
