@@ -43,6 +43,9 @@ pub fn Fleet.size(self) -> Size { @members.size }
 
 // Queues the message, which `collect` then writes.
 pub fn Fleet.tell(edit self, node: Int, message: TickMessage) {
+  claim before Children<Int>.send(_, to, bytes) { to == node and bytes == message.line().bytes }
+  claim Children<Int>.send.calls.size == 1
+
   match @processes.send(node, message.line()) {
     :queued => {}
     :closed => {}  // The node can't read it, so `collect` reports its exit or its silence.

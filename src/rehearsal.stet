@@ -3,7 +3,7 @@ import exec { ExitStatus }
 import ./fleet { Fleet }
 import ./network { Network, Parcel }
 import ./plan { Name, Node, Plan }
-import ./protocol { Refused }
+import ./protocol { Refused, has_open_links }
 import ./round { Problem, Round }
 
 // What a node did that stopped the rehearsal.
@@ -18,10 +18,15 @@ pub data Outcome { ending: Ending, network: Network }
 
 // `deadline` is the real time that the nodes have to acknowledge each tick, and to exit at the end.
 pub fn run(plan: Plan, deadline: Duration) -> Outcome {
-  var fleet = Fleet.start(plan.nodes), network = Network.new(plan)
-  ending = play(plan, edit fleet, edit network, deadline)
+  // The plan is played once, so `play`'s claims are about the whole rehearsal.
+  claim before play(played, _, _) { played == plan and not play called }
+  claim last play returned outcome and identical(outcome, result)
+  claim never uses Fleet.tell except [play]
+
+  var fleet = Fleet.start(plan.nodes)
+  outcome = play(plan, edit fleet, deadline)
   fleet.stop()
-  Outcome { ending, network }
+  outcome
 }
 
 spec fn is_acknowledged_by(node_count: Int, tick: Int) -> Bool {
@@ -31,9 +36,29 @@ spec fn is_acknowledged_by(node_count: Int, tick: Int) -> Bool {
   }
 }
 
-fn play(plan: Plan, edit fleet: Fleet, edit network: Network, deadline: Duration) -> Ending {
+spec fn is_told(node: Int, tick: Int) -> Bool {
+  any Fleet.tell(_, to, message) returned _ { to == node and message.tick == tick }
+}
+
+fn play(plan: Plan, edit fleet: Fleet, deadline: Duration) -> Outcome {
   proved require fleet.size() == plan.nodes.size
-  proved require network.now == 0 and network.plan == plan and network.bundles.is_empty()
+  claim result.network.plan == plan
+
+  // Every node is told of every tick, once, before its answer is awaited.
+  claim before Fleet.collect(_, tick, _) {
+    tick == Fleet.collect.calls.size and every node in 0..plan.nodes.size { is_told(node, tick) }
+  }
+
+  claim Fleet.collect.calls.size == result.network.now + 1
+  claim Fleet.tell.calls.size == plan.nodes.size * Fleet.collect.calls.size
+
+  // What a node is told is its own message, whose contents `tick_messages` makes claims about.
+  claim before Fleet.tell(_, node, message) {
+    last protocol.tick_messages returned messages
+      and messages.get(node) == message
+      and plan.nodes.get(node)?.name == message.node
+      and has_open_links(message, plan)
+  }
 
   // No node is told about a tick until every node has acknowledged the one before.
   claim before Fleet.tell(_, _, message) {
@@ -41,34 +66,41 @@ fn play(plan: Plan, edit fleet: Fleet, edit network: Network, deadline: Duration
   }
 
   // A rehearsal only counts as finished once every node has acknowledged the plan's last tick.
-  claim if result is :finished(_) {
-    network.plan == plan
-      and network.now == plan.last_tick()
-      and is_acknowledged_by(plan.nodes.size, network.now)
+  claim if result.ending is :finished(_) {
+    result.network.now == plan.last_tick() and is_acknowledged_by(plan.nodes.size, plan.last_tick())
   }
 
   // A node whose answer was late or wrong stops the rehearsal, and is named.
   claim every Fleet.collect(_, _, _) returned round {
     every node, answer in round.answers {
       if answer.problem is some(problem) {
-        result is :stopped(faults) and faults.has(:bad_answer(plan.nodes[node].name, problem))
+        result.ending is :stopped(faults)
+          and faults.has(:bad_answer(plan.nodes[node].name, problem))
       }
     }
   }
 
   last_tick = plan.last_tick()
-  var due = List<Parcel>()
+  var network = Network.new(plan), due = List<Parcel>()
   loop {
     invariant network.now == 0 or is_acknowledged_by(plan.nodes.size, network.now - 1)
     invariant every Fleet.collect(_, _, _) returned round { round.is_acknowledged() }
+    invariant Fleet.collect.calls.size == network.now
+    invariant Fleet.tell.calls.size == plan.nodes.size * network.now
 
-    for node, message in protocol.tick_messages(network, due) { fleet.tell(node, message) }
+    for node, message in protocol.tick_messages(network, due) {
+      invariant every done in 0..node { is_told(done, network.now) }
+      invariant Fleet.tell.calls.size == plan.nodes.size * network.now + node
+
+      fleet.tell(node, message)
+    }
+
     round = fleet.collect(network.now, deadline)
     faults = carry_out(round, edit network)
-    if not faults.is_empty() { return :stopped(faults) }
-    if not round.is_acknowledged() { return :interrupted }
+    if not faults.is_empty() { return Outcome { ending: :stopped(faults), network } }
+    if not round.is_acknowledged() { return Outcome { ending: :interrupted, network } }
     if network.now == last_tick {
-      return :finished(bad_exits(plan.nodes, fleet.finish(deadline)))
+      return Outcome { ending: :finished(bad_exits(plan.nodes, fleet.finish(deadline))), network }
     }
 
     due = network.advance()
