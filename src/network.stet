@@ -59,10 +59,6 @@ pub spec fn continues(before: Bundle, after: Bundle) -> Bool {
     and (before.drop is none or after == before)
 }
 
-pub spec fn keeps_all(before: Map<Name, Bundle>, after: Map<Name, Bundle>) -> Bool {
-  every id, bundle in before { after.get(id) is some(later) and continues(bundle, later) }
-}
-
 // The node that the bundle is at, or is on its way to.
 pub fn Bundle.node(self) -> Name {
   claim ends_at(self, result)
@@ -105,7 +101,7 @@ spec fn follows_plan(hop: Hop, plan: Plan) -> Bool {
   plan.delay(hop.from, hop.to, hop.sent) is some(delay) and hop.arrives == hop.sent + delay
 }
 
-spec fn due_at(parcels: Map<Tick, List<Parcel>>, tick: Tick) -> [Parcel] {
+pub spec fn due_at(parcels: Map<Tick, List<Parcel>>, tick: Tick) -> [Parcel] {
   if parcels.get(tick) is some(due) { due } else { [] }
 }
 
@@ -144,10 +140,20 @@ pub type Network {
     }
   }
 
-  claim every method { @plan == old @plan }
+  claim every method { loses_nothing(old self, self) }
 
-  // No bundle vanishes, changes where it's from or going, loses a hop or comes back from a drop.
-  claim every method { keeps_all(old @bundles, @bundles) }
+// No bundle vanishes, changes where it's from or going, loses a hop or comes back from a drop. A
+// parcel stays as it is, and keeps its turn, until it's due.
+pub spec fn loses_nothing(before: Network, after: Network) -> Bool {
+  after.plan == before.plan
+    and after.now >= before.now
+    and every id, bundle in before.bundles {
+      after.bundles.get(id) is some(later) and continues(bundle, later)
+    }
+    and every tick, due in before.parcels {
+      tick <= after.now or due.is_prefix_of(due_at(after.parcels, tick))
+    }
+}
 
 pub fn Network.new(take plan: Plan) -> Network {
   claim result.now == 0 and result.plan == old plan and result.bundles.is_empty()
@@ -232,7 +238,16 @@ pub fn Network.send(edit self, from: Name, id: Name, to: Name, payload: Str) {
   }
 
   parcel = Parcel { id, from, to, payload, is_returned: link is none }
+  spec due = bundle.due
+  spec queued = parcel
   @parcels.get_or_insert(bundle.due, []).push(parcel)
+
+  // The bundle was in no parcel before, and no other bundle is in this one.
+  prove due_at(old @parcels, due).count(each => each.id == id) == 0
+  prove due_at(@parcels, due) == due_at(old @parcels, due) + [queued]
+  prove every tick: Tick {
+    tick == due or due_at(@parcels, tick) == due_at(old @parcels, tick)
+  }
 }
 
 pub fn Network.drop(edit self, node: Name, id: Name, reason: Str) {
