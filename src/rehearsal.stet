@@ -1,9 +1,9 @@
 // Plays a plan, one tick at a time.
 import exec { ExitStatus }
 import ./fleet { Fleet }
-import ./network { Network, Parcel }
+import ./network { Network, Parcel, loses_nothing }
 import ./plan { Name, Node, Plan }
-import ./protocol { Refused, has_open_links }
+import ./protocol { Ack, Refused, has_open_links }
 import ./round { Problem, Round }
 
 // What a node did that stopped the rehearsal.
@@ -38,6 +38,31 @@ spec fn is_acknowledged_by(node_count: Int, tick: Int) -> Bool {
 
 spec fn is_told(node: Int, tick: Int) -> Bool {
   any Fleet.tell(_, to, message) returned _ { to == node and message.tick == tick }
+}
+
+// Whether each of the node's requests has been carried out, or else is among the faults.
+spec fn is_accounted_for(ack: Ack, node: Name, network: Network, faults: [Fault]) -> Bool {
+  every create in ack.create {
+    create.is_done(node, ack.tick, network) or faults.has(:bad_request(node, create.refused()))
+  }
+    and every send in ack.send {
+      send.is_done(node, ack.tick, network) or faults.has(:bad_request(node, send.refused()))
+    }
+    and every drop in ack.drop {
+      drop.is_done(node, ack.tick, network) or faults.has(:bad_request(node, drop.refused()))
+    }
+}
+
+spec fn accounts_for(round: Round, network: Network, faults: [Fault]) -> Bool {
+  round.answers.size == network.plan.nodes.size and every node, answer in round.answers {
+    if answer.ack is some(ack) {
+      is_accounted_for(ack, network.plan.nodes[node].name, network, faults)
+    }
+  }
+}
+
+spec fn Ending.faults(self) -> [Fault] {
+  if self is :stopped(faults) { faults } else { [] }
 }
 
 fn play(plan: Plan, edit fleet: Fleet, deadline: Duration) -> Outcome {
@@ -80,11 +105,24 @@ fn play(plan: Plan, edit fleet: Fleet, deadline: Duration) -> Outcome {
     }
   }
 
+  // However the rehearsal ends, each request that any node made at any tick is in the final
+  // records, unless it stopped the rehearsal and is listed. So no bundle vanishes.
+  claim every Fleet.collect(_, _, _) returned round {
+    accounts_for(round, result.network, result.ending.faults())
+  }
+
+  // A refused request stops the rehearsal, and its node is named.
+  claim every Ack.apply(_, node, _) returned refusals {
+    every refused in refusals { result.ending.faults().has(:bad_request(node, refused)) }
+  }
+
   last_tick = plan.last_tick()
   var network = Network.new(plan), due = List<Parcel>()
   loop {
     invariant network.now == 0 or is_acknowledged_by(plan.nodes.size, network.now - 1)
     invariant every Fleet.collect(_, _, _) returned round { round.is_acknowledged() }
+    invariant every Fleet.collect(_, _, _) returned round { accounts_for(round, network, []) }
+    invariant every Ack.apply(_, _, _) returned refusals { refusals.is_empty() }
     invariant Fleet.collect.calls.size == network.now
     invariant Fleet.tell.calls.size == plan.nodes.size * network.now
 
@@ -96,22 +134,31 @@ fn play(plan: Plan, edit fleet: Fleet, deadline: Duration) -> Outcome {
     }
 
     round = fleet.collect(network.now, deadline)
+    spec before = network
     faults = carry_out(round, edit network)
+    proof rounds_stay_accounted_for(before, network, faults)
     if not faults.is_empty() { return Outcome { ending: :stopped(faults), network } }
     if not round.is_acknowledged() { return Outcome { ending: :interrupted, network } }
     if network.now == last_tick {
       return Outcome { ending: :finished(bad_exits(plan.nodes, fleet.finish(deadline))), network }
     }
 
+    spec settled = network
     due = network.advance()
+    proof rounds_stay_accounted_for(settled, network, [])
   }
 }
 
 // Does what the nodes asked, in the plan's order and not the order in which they answered. That
 // includes a tick that stops the rehearsal, so the bundles that were created in it are reported.
 fn carry_out(round: Round, edit network: Network) -> List<Fault> {
-  proved require network.plan.nodes.size == round.answers.size
-  claim network.now == old network.now and network.plan == old network.plan
+  proved require network.plan.nodes.size == round.answers.size and network.now == round.tick
+  claim network.now == old network.now and loses_nothing(old network, network)
+  claim accounts_for(round, network, result)
+  claim every Ack.apply(_, node, _) returned refusals {
+    every refused in refusals { result.has(:bad_request(node, refused)) }
+  }
+
   claim every node, answer in round.answers {
     if answer.problem is some(problem) {
       result.has(:bad_answer(network.plan.nodes[node].name, problem))
@@ -120,15 +167,66 @@ fn carry_out(round: Round, edit network: Network) -> List<Fault> {
 
   var faults = List<Fault>()
   for node, answer in round.answers {
+    invariant network.now == old network.now and loses_nothing(old network, network)
+    invariant every done in 0..node {
+      if round.answers[done].ack is some(ack) {
+        is_accounted_for(ack, network.plan.nodes[done].name, network, faults)
+      }
+    }
+
+    invariant every Ack.apply(_, asker, _) returned refusals {
+      every refused in refusals { faults.has(:bad_request(asker, refused)) }
+    }
+
+    spec before = network
+    spec earlier = faults
     name = network.plan.nodes[node].name
     if answer.ack is some(ack) {
-      for refused in ack.apply(name, edit network) { faults.push(:bad_request(name, refused)) }
+      faults.append(ack.apply(name, edit network).map(refused => :bad_request(name, refused)))
+      prove is_accounted_for(ack, name, network, faults)
     }
 
     if answer.problem is some(problem) { faults.push(:bad_answer(name, problem)) }
+    prove every done in 0..node {
+      if round.answers[done].ack is some(ack) {
+        is_accounted_for(ack, network.plan.nodes[done].name, network, faults)
+      }
+    } by {
+      if round.answers[done].ack is some(theirs) {
+        ack_stays_accounted_for(
+          theirs,
+          network.plan.nodes[done].name,
+          before,
+          network,
+          earlier,
+          faults,
+        )
+      }
+    }
   }
 
   faults
+}
+
+proof fn ack_stays_accounted_for(
+  ack: Ack,
+  node: Name,
+  before: Network,
+  after: Network,
+  earlier: [Fault],
+  faults: [Fault],
+) {
+  require loses_nothing(before, after) and earlier.is_prefix_of(faults)
+  claim if is_accounted_for(ack, node, before, earlier) {
+    is_accounted_for(ack, node, after, faults)
+  }
+}
+
+proof fn rounds_stay_accounted_for(before: Network, after: Network, faults: [Fault]) {
+  require loses_nothing(before, after)
+  claim every round: Round {
+    if accounts_for(round, before, []) { accounts_for(round, after, faults) }
+  }
 }
 
 fn bad_exits(nodes: [Node], exits: [ExitStatus?]) -> List<BadExit> {
