@@ -73,6 +73,18 @@ spec fn times_due(id: Name, node: Name, network: Network) -> Int {
   )
 }
 
+// Whether the message is for the parcel's recipient, and has the parcel with its payload.
+pub spec fn hands_over(message: TickMessage, parcel: Parcel) -> Bool {
+  Parcel { id, from, to, payload, is_returned } = parcel
+  if is_returned {
+    message.node == from and message.returned.has(Send { id, to, payload })
+  } else {
+    message.node == to and any each in message.arrived {
+      each.id == id and each.from == from and each.payload == payload
+    }
+  }
+}
+
 // What to tell each node at the network's current tick, when `parcels` are due.
 pub fn tick_messages(network: Network, take parcels: List<Parcel>) -> List<TickMessage> {
   proved require are_due(parcels, network)
@@ -89,6 +101,10 @@ pub fn tick_messages(network: Network, take parcels: List<Parcel>) -> List<TickM
   claim every message in result {
     message.arrived.map(each => some(each)) == arrivals(message.node, parcels, network.bundles)
       and message.returned == returns(message.node, parcels)
+  }
+
+  claim every parcel in parcels {
+    any message in result { hands_over(message, parcel) }
   }
 
   // A bundle that's due is handed to the node that it was bound for, once, and to no other.
@@ -166,7 +182,30 @@ pub fn tick_messages(network: Network, take parcels: List<Parcel>) -> List<TickM
     is_due_once(old parcels, network, id, message.node)
   }
 
+  prove every parcel in old parcels {
+    every message in in_order {
+      if message.node == recipient(parcel) { hands_over(message, parcel) }
+    }
+  } by {
+    is_in_its_message(parcel, old parcels, message, network)
+  }
+
+  prove every parcel in old parcels { has_node(network.plan.nodes, recipient(parcel)) }
+
   in_order
+}
+
+proof fn is_in_its_message(
+  parcel: Parcel,
+  parcels: [Parcel],
+  message: TickMessage,
+  network: Network,
+) {
+  require parcels.has(parcel) and message.node == recipient(parcel)
+  require message.arrived.map(each => some(each))
+    == arrivals(message.node, parcels, network.bundles)
+  require message.returned == returns(message.node, parcels)
+  claim hands_over(message, parcel)
 }
 
 proof fn links_are_the_open_ones(message: TickMessage, network: Network) {

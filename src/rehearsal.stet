@@ -1,9 +1,9 @@
 // Plays a plan, one tick at a time.
 import exec { ExitStatus }
 import ./fleet { Fleet }
-import ./network { Network, Parcel, loses_nothing }
+import ./network { Network, Parcel, due_at, loses_nothing }
 import ./plan { Name, Node, Plan }
-import ./protocol { Ack, Refused, has_open_links }
+import ./protocol { Ack, Refused, hands_over, has_open_links }
 import ./round { Problem, Round }
 
 // What a node did that stopped the rehearsal.
@@ -61,6 +61,24 @@ spec fn accounts_for(round: Round, network: Network, faults: [Fault]) -> Bool {
   }
 }
 
+spec fn was_handed_over(parcel: Parcel, tick: Int) -> Bool {
+  any Fleet.tell(_, _, message) returned _ { message.tick == tick and hands_over(message, parcel) }
+}
+
+// Whether each send that's due at `now` has been handed over in a message for that tick.
+spec fn sends_were_handed_over(plan: Plan, now: Int) -> Bool {
+  every Fleet.collect(_, _, _) returned round {
+    every node, answer in round.answers {
+      if answer.ack is some(ack) and plan.nodes.get(node) is some(sender) {
+        every send in ack.send {
+          send.due(sender.name, round.tick, plan) != now
+            or was_handed_over(send.parcel(sender.name, round.tick, plan), now)
+        }
+      }
+    }
+  }
+}
+
 spec fn Ending.faults(self) -> [Fault] {
   if self is :stopped(faults) { faults } else { [] }
 }
@@ -111,6 +129,10 @@ fn play(plan: Plan, edit fleet: Fleet, deadline: Duration) -> Outcome {
     accounts_for(round, result.network, result.ending.faults())
   }
 
+  // What a node sends is in its neighbor's message exactly the link's delay later, or back in its
+  // own at the next tick if the link was closed, unless the clock stops first.
+  claim before Fleet.collect(_, tick, _) { sends_were_handed_over(plan, tick) }
+
   // A refused request stops the rehearsal, and its node is named.
   claim every Ack.apply(_, node, _) returned refusals {
     every refused in refusals { result.ending.faults().has(:bad_request(node, refused)) }
@@ -123,16 +145,27 @@ fn play(plan: Plan, edit fleet: Fleet, deadline: Duration) -> Outcome {
     invariant every Fleet.collect(_, _, _) returned round { round.is_acknowledged() }
     invariant every Fleet.collect(_, _, _) returned round { accounts_for(round, network, []) }
     invariant every Ack.apply(_, _, _) returned refusals { refusals.is_empty() }
+    invariant every Fleet.collect(_, _, _) returned round {
+      has_due_sends(round, plan, network.now, due)
+    }
+
     invariant Fleet.collect.calls.size == network.now
     invariant Fleet.tell.calls.size == plan.nodes.size * network.now
 
-    for node, message in protocol.tick_messages(network, due) {
+    spec parcels = due
+    messages = protocol.tick_messages(network, due)
+    for node, message in messages {
+      invariant every done in 0..node {
+        any Fleet.tell(_, _, told) returned _ { told == messages[done] }
+      }
+
       invariant every done in 0..node { is_told(done, network.now) }
       invariant Fleet.tell.calls.size == plan.nodes.size * network.now + node
 
       fleet.tell(node, message)
     }
 
+    prove every parcel in parcels { was_handed_over(parcel, network.now) }
     round = fleet.collect(network.now, deadline)
     spec before = network
     faults = carry_out(round, edit network)
@@ -146,6 +179,7 @@ fn play(plan: Plan, edit fleet: Fleet, deadline: Duration) -> Outcome {
     spec settled = network
     due = network.advance()
     proof rounds_stay_accounted_for(settled, network, [])
+    proof sends_come_due(settled, due)
   }
 }
 
@@ -155,6 +189,7 @@ fn carry_out(round: Round, edit network: Network) -> List<Fault> {
   proved require network.plan.nodes.size == round.answers.size and network.now == round.tick
   claim network.now == old network.now and loses_nothing(old network, network)
   claim accounts_for(round, network, result)
+  claim every Ack.apply(_, _, _) returned refusals { refusals.is_empty() or not result.is_empty() }
   claim every Ack.apply(_, node, _) returned refusals {
     every refused in refusals { result.has(:bad_request(node, refused)) }
   }
@@ -167,6 +202,10 @@ fn carry_out(round: Round, edit network: Network) -> List<Fault> {
 
   var faults = List<Fault>()
   for node, answer in round.answers {
+    invariant every Ack.apply(_, _, _) returned refusals {
+      refusals.is_empty() or not faults.is_empty()
+    }
+
     invariant network.now == old network.now and loses_nothing(old network, network)
     invariant every done in 0..node {
       if round.answers[done].ack is some(ack) {
@@ -226,6 +265,27 @@ proof fn rounds_stay_accounted_for(before: Network, after: Network, faults: [Fau
   require loses_nothing(before, after)
   claim every round: Round {
     if accounts_for(round, before, []) { accounts_for(round, after, faults) }
+  }
+}
+
+// Whether `parcels` has each of the round's sends that's due at `now`.
+spec fn has_due_sends(round: Round, plan: Plan, now: Int, parcels: [Parcel]) -> Bool {
+  every node, answer in round.answers {
+    if answer.ack is some(ack) and plan.nodes.get(node) is some(sender) {
+      every send in ack.send {
+        send.due(sender.name, round.tick, plan) != now
+          or parcels.has(send.parcel(sender.name, round.tick, plan))
+      }
+    }
+  }
+}
+
+proof fn sends_come_due(network: Network, parcels: [Parcel]) {
+  require network.now < Int.max_value() and parcels == due_at(network.parcels, network.now + 1)
+  claim every round: Round {
+    if accounts_for(round, network, []) {
+      has_due_sends(round, network.plan, network.now + 1, parcels)
+    }
   }
 }
 
