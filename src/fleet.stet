@@ -59,13 +59,24 @@ pub fn Fleet.tell(edit self, node: Int, message: TickMessage) {
 pub fn Fleet.collect(edit self, tick: Tick, deadline: Duration) -> Round {
   claim result.tick == tick and result.answers.size == @size() and @size() == (old self).size()
 
+  // Unless the task is canceled, a node that hasn't acknowledged has a problem on record.
+  claim was_canceled()
+    or every answer in result.answers { answer.ack is not none or answer.problem is not none }
+
+  // No node is called late until the clock has shown that the whole deadline has passed.
+  claim before Round.expire(_) {
+    any Clock.monotonic returned start {
+      any Clock.monotonic returned now { now - start >= deadline }
+    }
+  }
+
   var round = Round.new(tick, @members.size)
   for node, member in @members {
     if member.exit is some(status) { round.give_up_on(node, :ended(status)) }
   }
 
   began = Clock.monotonic()
-  while round.is_waiting() and not tasks.is_canceled() {
+  while round.is_waiting() and not is_canceled() {
     // The pipes are read once more after time is up, so a stall here isn't blamed on a node.
     time_left = max(deadline - (Clock.monotonic() - began), 0s)
     tasks.limit_waits(time_left, () => @processes.wait())
@@ -76,7 +87,15 @@ pub fn Fleet.collect(edit self, tick: Tick, deadline: Duration) -> Round {
   round
 }
 
+// Claims can't ask about calls into `tasks`, but they can about this.
+fn is_canceled() -> Bool { tasks.is_canceled() }
+
+pub spec fn was_canceled() -> Bool { is_canceled returned true }
+
 fn Fleet.handle(edit self, take event: children.Event<Int>, edit round: Round) {
+  // A line counts for the node that printed it.
+  claim before Round.hear(_, speaker, _) { event is :output(node, _) and speaker == node }
+
   match take event {
     :output(node, chunk) => {
       var unread = chunk
@@ -101,7 +120,7 @@ pub fn Fleet.finish(edit self, time: Duration) -> List<ExitStatus?> {
     @processes.set_time_limit(node, time)
   }
 
-  while not @processes.is_empty() and not tasks.is_canceled() {
+  while not @processes.is_empty() and not is_canceled() {
     @processes.wait()
     while @processes.next() is some(event) {
       if event is :exited(node, result) { @members[node].exit = result.status }

@@ -37,6 +37,8 @@ test "a line that isn't an acknowledgement is refused" {
     `{}`,
     `{"ack":-1}`,
     `{"ack":0,"sends":[]}`,
+    `{"ack":0,"send":[{"id":"x","to":"b"}],"send":[]}`,
+    `{"ack":0} {"ack":1}`,
     `{"ack":0,"send":[{"id":"x"}]}`,
     `{"ack":0,"create":[{"id":"two words","destination":"b"}]}`,
   )

@@ -1,6 +1,6 @@
 // Plays a plan, one tick at a time.
 import exec { ExitStatus }
-import ./fleet { Fleet }
+import ./fleet { Fleet, was_canceled }
 import ./network { Network, Parcel, due_at, loses_nothing }
 import ./plan { Name, Node, Plan }
 import ./protocol { Ack, Refused, hands_over, has_open_links }
@@ -79,6 +79,18 @@ spec fn sends_were_handed_over(plan: Plan, now: Int) -> Bool {
   }
 }
 
+// Whether the node that the fault names really did that.
+spec fn is_deserved(fault: Fault, plan: Plan, round: Round) -> Bool {
+  match fault {
+    :bad_answer(name, problem) => any node, answer in round.answers {
+      plan.nodes.get(node)?.name == name and answer.problem == problem
+    }
+    :bad_request(name, refused) => any Ack.apply(_, node, _) returned refusals {
+      node == name and refusals.has(refused)
+    }
+  }
+}
+
 spec fn Ending.faults(self) -> [Fault] {
   if self is :stopped(faults) { faults } else { [] }
 }
@@ -138,6 +150,15 @@ fn play(plan: Plan, edit fleet: Fleet, deadline: Duration) -> Outcome {
     every refused in refusals { result.ending.faults().has(:bad_request(node, refused)) }
   }
 
+  // Only a fault or a cancellation ends a rehearsal early, and no other node is blamed.
+  claim if result.ending is :stopped(faults) {
+    not faults.is_empty()
+      and last Fleet.collect returned round
+      and every fault in faults { is_deserved(fault, plan, round) }
+  }
+
+  claim if result.ending is :interrupted { was_canceled() }
+
   last_tick = plan.last_tick()
   var network = Network.new(plan), due = List<Parcel>()
   loop {
@@ -189,6 +210,7 @@ fn carry_out(round: Round, edit network: Network) -> List<Fault> {
   proved require network.plan.nodes.size == round.answers.size and network.now == round.tick
   claim network.now == old network.now and loses_nothing(old network, network)
   claim accounts_for(round, network, result)
+  claim every fault in result { is_deserved(fault, network.plan, round) }
   claim every Ack.apply(_, _, _) returned refusals { refusals.is_empty() or not result.is_empty() }
   claim every Ack.apply(_, node, _) returned refusals {
     every refused in refusals { result.has(:bad_request(node, refused)) }
@@ -206,6 +228,7 @@ fn carry_out(round: Round, edit network: Network) -> List<Fault> {
       refusals.is_empty() or not faults.is_empty()
     }
 
+    invariant every fault in faults { is_deserved(fault, network.plan, round) }
     invariant network.now == old network.now and loses_nothing(old network, network)
     invariant every done in 0..node {
       if round.answers[done].ack is some(ack) {

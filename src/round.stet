@@ -21,6 +21,14 @@ pub type Round { pub readonly tick: Tick, pub readonly answers: List<Answer> }
     if answer.ack is some(ack) { ack.tick == @tick }
   }
 
+  // An acknowledgement or a problem that's recorded is never lost or replaced.
+  claim every method {
+    @answers.size == old @answers.size and every node, before in old @answers {
+      (before.ack is none or @answers[node].ack == before.ack)
+        and (before.problem is none or @answers[node].problem == before.problem)
+    }
+  }
+
 pub fn Round.new(tick: Tick, node_count: Size) -> Round {
   claim result.answers.size == node_count and result.answers.all(answer => answer == Answer {})
 
@@ -29,26 +37,53 @@ pub fn Round.new(tick: Tick, node_count: Size) -> Round {
 
 // Takes a line that the node printed. Only a node's first problem is kept.
 pub fn Round.hear(edit self, node: Int, line: [u8]) {
-  // No node can answer for another.
+  // No node can answer for another, or affect what another's line means. So the order in which
+  // different nodes are heard doesn't matter.
   claim every other, answer in old @answers { other == node or @answers[other] == answer }
+  claim @answers[node] == answered((old @answers)[node], @tick, line)
 
-  edit answer = @answers[node]
-  if answer.problem is not none { return }
-  if answer.ack is not none {
-    answer.problem = :extra_line(line.utf8_lossy())
+  // A node's first line is recorded as it was read if it acknowledges this tick. Any other line is
+  // a problem, and records nothing else.
+  claim if (old @answers)[node] == Answer {}
+      and protocol.parse_ack(line) returns ack
+      and ack.tick == @tick {
+    @answers[node] == Answer { ack }
+  } else {
+    @answers[node].ack == (old @answers)[node].ack and @answers[node].problem is not none
+  }
+
+  @answers[node].hear(@tick, line)
+}
+
+fn Answer.hear(edit self, tick: Tick, line: [u8]) {
+  if @problem is not none { return }
+  if @ack is not none {
+    @problem = :extra_line(line.utf8_lossy())
     return
   }
 
   ack = protocol.parse_ack(line) catch e {
-    answer.problem = :unreadable(line.utf8_lossy(), "{e}")
+    @problem = :unreadable(line.utf8_lossy(), "{e}")
     return
   }
 
-  if ack.tick == @tick { answer.ack = ack } else { answer.problem = :wrong_tick(ack.tick) }
+  if ack.tick == tick { @ack = ack } else { @problem = :wrong_tick(ack.tick) }
+}
+
+// `Answer.hear` as a value, for claims.
+fn answered(answer: Answer, tick: Tick, line: [u8]) -> Answer {
+  var next = copy answer
+  next.hear(tick, line)
+  next
 }
 
 // Stops waiting for the node, unless it has answered already.
 pub fn Round.give_up_on(edit self, node: Int, problem: Problem) {
+  claim every other, answer in old @answers {
+    @answers[other]
+      == if other == node and answer == Answer {} { Answer { problem } } else { answer }
+  }
+
   if @answers[node].is_awaited() { @answers[node].problem = problem }
 }
 
