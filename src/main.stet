@@ -29,6 +29,17 @@ fn complain(exit_code: u8, message: Str) -> u8 {
 }
 
 fn main() -> u8 {
+  // What's printed is the report of the rehearsal, and exit code 3 is the only way to go without
+  // it.
+  claim before io.write_stdout(bytes) {
+    last rehearsal.run returned outcome and bytes == report.text(outcome).bytes
+  }
+
+  claim rehearsal.run never called or result == 3 or io.write_stdout returned _
+
+  // A rehearsal that didn't finish never looks like a success.
+  claim every rehearsal.run(_, _) returned outcome { result != 0 or outcome.ending is :finished(_) }
+
   options = cli.read<Options>("rehearse") catch e { return cli.report(e) }
   text = io.read_text(options.plan.path()) catch e { return complain(2, e.unquoted()) }
   contact_plan = plan.parse(text) catch e {

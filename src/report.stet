@@ -2,7 +2,7 @@
 import exec { ExitStatus }
 import printf
 import unicode
-import ./network { Bundle, Fate }
+import ./network { Bundle, Fate, is_delivered_at }
 import ./plan { Name, Tick }
 import ./protocol { Refused }
 import ./rehearsal { Fault, Outcome }
@@ -16,6 +16,23 @@ const headings: List<Text> = [
 ]
 
 pub fn text(outcome: Outcome) -> Text {
+  spec entries = outcome.network.bundles.entry_list()
+
+  // The table has one row for each bundle, in the order they were created, with that bundle's fate.
+  claim before unicode.format_table(rows, _) {
+    rows.size == entries.size + 1 and every at, entry in entries {
+      rows[at + 1].get(0) == entry.key
+        and rows[at + 1].get(4) == describe_fate(entry.value.fate(outcome.network.now))
+    }
+  }
+
+  // The report ends with that table and the totals, unless there are no bundles.
+  claim entries.is_empty()
+    or (last unicode.format_table returned table
+      and result.ends_with(
+        table + "\n" + Totals.of(outcome.network.bundles, outcome.network.now).lines()
+      ))
+
   now = outcome.network.now
   bundles = outcome.network.bundles
   var report = ""
@@ -23,7 +40,7 @@ pub fn text(outcome: Outcome) -> Text {
   if bundles.is_empty() { return report + "\nNo bundles were created.\n" }
 
   rows = [headings] + bundles.map((id, bundle) => row(id, bundle, now))
-  "{report}\n{unicode.format_table(rows, [])}\n{totals(bundles, now)}"
+  "{report}\n{unicode.format_table(rows, [])}\n{Totals.of(bundles, now).lines()}"
 }
 
 fn ending_lines(outcome: Outcome) -> List<Text> {
@@ -110,17 +127,39 @@ fn describe_fate(fate: Fate) -> Text {
 
 // The ticks from the bundle's creation to its delivery, if it has been delivered.
 fn delivery_time(bundle: Bundle, now: Tick) -> Int? {
+  claim (result is none)
+    == every hop in bundle.hops { hop.to != bundle.destination or hop.arrives > now }
+  claim if result is some(ticks) {
+    ticks > 0 and is_delivered_at(bundle, bundle.created + ticks)
+  }
+
   if bundle.fate(now) is :delivered(tick) { tick - bundle.created } else { none }
 }
 
-fn totals(bundles: Map<Name, Bundle>, now: Tick) -> Text {
-  times = bundles.filter_map((_, bundle) => delivery_time(bundle, now))
-  held = bundles.count((_, bundle) => bundle.fate(now) is :held(_))
-  dropped = bundles.count((_, bundle) => bundle.fate(now) is :dropped(_, _) | :on_link(_))
+// `times` has the delivery time of each bundle that was delivered.
+type Totals { created: Int, times: List<Int>, held: Int, dropped: Int }
+  // Each bundle is counted under just one fate.
+  claim @times.size + @held + @dropped == @created
+
+fn Totals.of(bundles: Map<Name, Bundle>, now: Tick) -> Totals {
+  spec entries = bundles.entry_list()
+  claim result.created == bundles.size
+  claim result.times.size == entries.count(entry => entry.value.fate(now) is :delivered(_))
+  claim result.held == entries.count(entry => entry.value.fate(now) is :held(_))
+
+  Totals {
+    created: bundles.size,
+    times: bundles.filter_map((_, bundle) => delivery_time(bundle, now)),
+    held: bundles.count((_, bundle) => bundle.fate(now) is :held(_)),
+    dropped: bundles.count((_, bundle) => bundle.fate(now) is :dropped(_, _) | :on_link(_)),
+  }
+}
+
+fn Totals.lines(self) -> Text {
   var lines =
-    "Bundles: {bundles.size} created, {times.size} delivered, {held} held, {dropped} dropped\n"
-  if times.min() is some(shortest) and times.max() is some(longest) {
-    mean = (F64(times.sum()) / F64(times.size)).to_fixed(1)
+    "Bundles: {@created} created, {@times.size} delivered, {@held} held, {@dropped} dropped\n"
+  if @times.min() is some(shortest) and @times.max() is some(longest) {
+    mean = (F64(@times.sum()) / F64(@times.size)).to_fixed(1)
     lines.add("Delivery time in ticks: shortest {shortest}, mean {mean}, longest {longest}\n")
   }
 
