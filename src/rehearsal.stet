@@ -1,4 +1,5 @@
 // Plays a plan, one tick at a time.
+import children { Children }
 import exec { ExitStatus }
 import ./fleet { Fleet, was_canceled }
 import ./network { Network, Parcel, due_at, loses_nothing }
@@ -22,6 +23,13 @@ pub fn run(plan: Plan, deadline: Duration) -> Outcome {
   claim before play(played, _, _) { played == plan and not play called }
   claim last play returned outcome and identical(outcome, result)
   claim never uses Fleet.tell except [play]
+  claim never uses Children.send except [Fleet.tell]
+
+  // Only a node's own request creates, sends or drops a bundle.
+  claim never uses Network.create except [Ack.apply]
+  claim never uses Network.send except [Ack.apply]
+  claim never uses Network.drop except [Ack.apply]
+  claim never uses Ack.apply except [carry_out]
 
   var fleet = Fleet.start(plan.nodes)
   outcome = play(plan, edit fleet, deadline)
@@ -209,6 +217,16 @@ fn play(plan: Plan, edit fleet: Fleet, deadline: Duration) -> Outcome {
 fn carry_out(round: Round, edit network: Network) -> List<Fault> {
   proved require network.plan.nodes.size == round.answers.size and network.now == round.tick
   claim network.now == old network.now and loses_nothing(old network, network)
+
+  // Each acknowledgement is carried out once, for the node that gave it, in the plan's order.
+  claim before Ack.apply(ack, name, _) {
+    any node, answer in round.answers {
+      answer.ack == ack
+        and (old network).plan.nodes.get(node)?.name == name
+        and Ack.apply.calls.size == round.answers[..node].count(each => each.ack is not none)
+    }
+  }
+
   claim accounts_for(round, network, result)
   claim every fault in result { is_deserved(fault, network.plan, round) }
   claim every Ack.apply(_, _, _) returned refusals { refusals.is_empty() or not result.is_empty() }
@@ -229,6 +247,7 @@ fn carry_out(round: Round, edit network: Network) -> List<Fault> {
     }
 
     invariant every fault in faults { is_deserved(fault, network.plan, round) }
+    invariant Ack.apply.calls.size == round.answers[..node].count(each => each.ack is not none)
     invariant network.now == old network.now and loses_nothing(old network, network)
     invariant every done in 0..node {
       if round.answers[done].ack is some(ack) {
