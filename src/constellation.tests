@@ -15,6 +15,11 @@ data Window { ends: List<Text>, first: Int, last: Int, delay: Int }
 // A bundle that a node has sent, and the node that has to be handed it at tick `due`.
 data Promise { id: Text, node: Text, due: Int }
 
+// Something that a node asked for. The report is worked out from these alone.
+data Request { node: Text, tick: Int, id: Text, action: Action }
+
+type Action = create(destination: Text) | send(to: Text) | drop
+
 // The nodes' routing software, and all that they know between them.
 port Nodes {
   told(node: Str, tick: Int, line: Str)
@@ -27,9 +32,10 @@ shared type RandomNodes {
   rng: random.Rng = random.new(0),
   latest_tick: Map<Text, Int> = Map(),
   created: Map<Text, Created> = Map(),
-  held: List<(Text, Text)> = [],     // A node and a bundle.
-  settled: List<(Text, Text)> = [],  // A bundle and its fate, in the report's words.
+  held: List<(Text, Text)> = [],  // A node and a bundle.
+  settled: List<Text> = [],       // The bundles that were delivered or dropped.
   promises: List<Promise> = [],
+  requests: List<Request> = [],
 }
 
 data Created { destination: Text, tick: Int }
@@ -79,6 +85,7 @@ RandomNodes is Nodes {
       destination = names[@rng.below(3)]
       @created[id] = Created { destination, tick }
       @held.push((node, id))
+      @requests.push(Request { node, tick, id, action: :create(destination) })
       create.push(json.object().put("id", id).put("destination", destination).finish())
     }
 
@@ -86,12 +93,14 @@ RandomNodes is Nodes {
       if holder != node or @rng.below(4) == 0 { continue }
       @held.retain(each => each.1 != id)
       if @rng.below(8) == 0 {
-        @settled.push((id, "dropped by {node} at {tick}"))
+        @settled.push(id)
+        @requests.push(Request { node, tick, id, action: :drop })
         drop.push(json.object().put("id", id).finish())
         continue
       }
 
       to = names[@rng.below(3)]
+      @requests.push(Request { node, tick, id, action: :send(to) })
       @promises.push(match @delay(node, to, tick) {
         some(delay) => Promise { id, node: to, due: tick + delay }
         none => Promise { id, node, due: tick + 1 }
@@ -102,10 +111,29 @@ RandomNodes is Nodes {
 
     lists =
       "\"create\":[{create.join(",")}],\"send\":[{send.join(",")}],\"drop\":[{drop.join(",")}]"
-    "\{\"ack\":{tick},{lists}}"
+    "{opening(node, tick)}{lists}}"
   }
 
   fn thinking_time(edit self) -> Duration { 300ms * @rng.below(4) }
+}
+
+// How an answer begins. Its spaces tell the nodes apart in the record of what was written.
+fn opening(node: Str, tick: Int) -> Text {
+  "\{\"ack\":{" ".repeat(names.find(node) else panic("it's a node"))}{tick},"
+}
+
+// A node that's killed during its write may or may not have got its answer into the pipe.
+type Written = yes | no | maybe
+
+fn written(node: Str, tick: Int) -> Written {
+  start = opening(node, tick)
+  writes = Stdout.write_unbuffered.calls
+  write = writes.first_where(call => call.args.data.starts_with(start)) else return :no
+  match write.result {
+    some(:done) => :yes
+    some(_) => :no
+    none => :maybe
+  }
 }
 
 fn RandomNodes.read_message(edit self, node: Str, tick: Int, line: Str) fails json.Error {
@@ -123,7 +151,7 @@ fn RandomNodes.read_message(edit self, node: Str, tick: Int, line: Str) fails js
       id = bundle.at("id").text()
       expect bundle.at("payload").text() == "of {id}"
       if list == "arrived" and @created[id].destination == node {
-        @settled.push((id, "delivered at {tick}"))
+        @settled.push(id)
       } else {
         @held.push((node, id))
       }
@@ -139,17 +167,72 @@ fn RandomNodes.is_pending(self, promise: Promise) -> Bool {
 fn RandomNodes.has_each_bundle_once(self) -> Bool {
   @created.all((id, _) => {
     held = @held.count(each => each.1 == id)
-    settled = @settled.count(each => each.0 == id)
+    settled = @settled.count(each => each == id)
     held + settled + @promises.count(promise => promise.id == id and @is_pending(promise)) == 1
   })
 }
 
-// The bundle's fate once the last tick is over. One that was returned then is still its sender's.
-fn RandomNodes.fate(self, id: Str) -> Text {
-  if @settled.first_where(each => each.0 == id) is some((_, fate)) { return fate }
-  if @held.first_where(each => each.1 == id) is some((node, _)) { return "held by {node}" }
-  promise = @promises.last_where(promise => promise.id == id) else panic("it's somewhere")
-  "held by {promise.node}"
+// A bundle's line in the report, with one space between its words.
+data Row { text: Text, fate: Text, took: Int? }
+
+// Replays one bundle's requests, of which the first created it, with the clock stopped at `now`.
+fn RandomNodes.row(self, requests: [Request], now: Int) -> Row {
+  Request { node: source, tick: created, id, action } = requests[0]
+  :create(destination) = action else panic("a bundle is created first")
+  var route = source, fate = "held by {source}", returns = 0, took: Int? = none
+  for request in requests[1..] {
+    Request { node, tick, .. } = request
+    if request.action is :drop { fate = "dropped by {node} at {tick}" }
+    :send(to) = request.action else continue
+    delay = @delay(node, to, tick) else {
+      returns += 1
+      continue
+    }
+
+    arrives = tick + delay
+    route += " [{tick}-{arrives}] {to}"
+    if arrives > now {
+      fate = "dropped in flight"
+      route += " (the clock stopped first)"
+    } else if to == destination {
+      fate = "delivered at {arrives}"
+      took = arrives - created
+    } else {
+      fate = "held by {to}"
+    }
+  }
+
+  time = took.map(ticks => "{ticks}") else "-"
+  Row { text: "{id} {source} {destination} {created} {fate} {time} {returns} {route}", fate, took }
+}
+
+// The table and the totals, if the clock stopped at `now` and only `heard` had answered that tick.
+fn RandomNodes.bundle_lines(self, now: Int, heard: [Text]) -> List<Text> {
+  requests = @requests
+    .filter(request => request.tick < now or (request.tick == now and heard.has(request.node)))
+    .sorted_by(request => (request.tick, request.node[..]))  // The plan's nodes are alphabetical.
+  rows = requests.group_by(request => request.id).map((_, its_own) => @row(its_own, now))
+  if rows.is_empty() { return ["No bundles were created."] }
+
+  times = rows.filter_map(row => row.took)
+  held = rows.count(row => row.fate.starts_with("held"))
+  dropped = rows.count(row => row.fate.starts_with("dropped"))
+  var lines: List<Text> = ["BUNDLE SOURCE DESTINATION CREATED FATE TOOK RETURNS ROUTE"]
+  lines += rows.map(row => row.text)
+  lines += [
+    "",
+    "Bundles: {rows.size} created, {times.size} delivered, {held} held, {dropped} dropped",
+  ]
+  if times.min() is some(shortest) and times.max() is some(longest) {
+    mean = (F64(times.sum()) / F64(times.size)).to_fixed(1)
+    lines.push("Delivery time in ticks: shortest {shortest}, mean {mean}, longest {longest}")
+  }
+
+  lines
+}
+
+fn RandomNodes.last_tick(self) -> Int {
+  @windows.map(window => window.last + window.delay).max() else 0
 }
 
 fn run_node(name: Str) -> u8 {
@@ -182,41 +265,85 @@ fn rehearse(seed: u64, play: fn() -> CommandResult) -> CommandResult {
   outcome
 }
 
-fn rows_for(report: Str, id: Str) -> List<Str> {
-  report.lines().filter(line => line.starts_with("{id} "))
+// The report's lines, without the spaces that align them.
+fn lines_of(report: Str) -> List<Text> { report.lines().map(line => line.words().list().join(" ")) }
+
+// The lines that say how the rehearsal ended, and those about its bundles.
+fn parts_of(report: Str) -> (List<Text>, List<Text>) {
+  (ending, some(bundles)) = report.cut_text("\n\n") else panic("there's no report")
+  (lines_of(ending), lines_of(bundles))
 }
 
-fn expect_whole_report(report: Str) {
-  expect report.contains("Bundles: {Nodes.created.size} created,") or Nodes.created.is_empty()
-  for id, _ in Nodes.created {
-    expect rows_for(report, id) is [row] and row.contains("  {Nodes.fate(id)}  ")
-  }
+fn expect_finished(outcome: CommandResult) {
+  now = Nodes.last_tick()
+  expect outcome.exit_code == 0
+  expect names.all(name => Nodes.latest_tick.get(name) == now)
+  (ending, bundles) = parts_of(outcome.stdout)
+  expect ending == ["The rehearsal finished at tick {now}."]
+  expect bundles == Nodes.bundle_lines(now, heard: names)
 }
 
 test "the report agrees with what the nodes saw" (seed: u64) {
-  outcome = rehearse(seed, () => run_command("plan"))
-  expect outcome.exit_code == 0
-  expect_whole_report(outcome.stdout)
+  expect_finished(rehearse(seed, () => run_command("plan")))
 }
 
 test "the rules hold in whatever order the processes run" {
-  outcome = rehearse(1, () => simulate(only: [], () => run_command("plan")))
-  expect outcome.exit_code == 0
-  expect_whole_report(outcome.stdout)
+  expect_finished(rehearse(1, () => simulate(only: [], () => run_command("plan"))))
 }
 
-test "the rules hold whatever fails" {
-  outcome = rehearse(1, () => simulate(() => run_command("plan")))
-  if outcome.exit_code == 0 { expect_whole_report(outcome.stdout) }
-  if outcome.exit_code == 1 {
-    [ending, fault, ..] = outcome.stdout.lines() else panic("there's no report: {outcome.stderr}")
-    stopped_at = ending.trim_prefix("The rehearsal stopped at tick ").trim_suffix(".").to_int()
-      else panic("the report doesn't say when it stopped")
-    expect names.any(name => fault.starts_with("  Node {name} "))
+// The tick that the report's first line gives. Every earlier one has to have been answered by all.
+fn check_final_tick(line: Str) -> Int {
+  now = line.cut_last(' ').1?.trim_suffix(".").to_int() else panic("it doesn't give the tick")
+  expect names.all(name => now == 0 or written(name, now - 1) != :no)
+  expect Nodes.latest_tick.all((_, tick) => tick <= now)
+  now
+}
 
-    // A node that failed in the last tick may never have told the harness of a new bundle.
-    for id, created in Nodes.created {
-      if created.tick < stopped_at { expect rows_for(outcome.stdout, id).size == 1 }
-    }
+// The report has to name each node that didn't answer its last tick, and none that did.
+fn expect_report_after_failures(outcome: CommandResult) {
+  (ending, bundles) = parts_of(outcome.stdout)
+  now = check_final_tick(ending[0])
+  heard = names.filter(name => not ending.any(line => line.starts_with("Node {name} ")))
+  for name in names {
+    expect written(name, now) != if heard.has(name) { :no } else { :yes }
+  }
+
+  expect bundles == Nodes.bundle_lines(now, heard)
+
+  if heard == names {
+    expect outcome.exit_code == 0
+    expect ending[0] == "The rehearsal finished at tick {Nodes.last_tick()}."
+    expect ending[1..].all(line => line.starts_with("After that, node "))
+  } else {
+    expect outcome.exit_code == 1 and ending[0] == "The rehearsal stopped at tick {now}."
+    expect ending.size == 1 + names.size - heard.size
   }
 }
+
+// After a signal, any of the answers to the last tick may still have been in their pipes.
+fn expect_report_after_signal(report: Str) {
+  (ending, bundles) = parts_of(report)
+  now = check_final_tick(ending[0])
+  var groups: List<List<Text>> = [[]]
+  for name in names.filter(name => written(name, now) != :no) {
+    groups += groups.map(group => group + [name])
+  }
+
+  expect groups.any(heard => bundles == Nodes.bundle_lines(now, heard))
+}
+
+fn rehearse_with_failures(seed: u64) {
+  outcome = rehearse(seed, () => simulate(() => run_command("plan")))
+  match outcome.exit_code {
+    2 => expect outcome.stderr.starts_with("rehearse: plan: ") and Nodes.latest_tick.is_empty()
+    3 => expect outcome.stderr.starts_with("rehearse: the report was lost: ")
+    137 => {}  // The harness itself was killed.
+    143 => if not Nodes.latest_tick.is_empty() { expect_report_after_signal(outcome.stdout) }
+    else => expect_report_after_failures(outcome)
+  }
+}
+
+// With one plan, there's time to try every single fault.
+test "the rules hold whatever fails" { rehearse_with_failures(1) }
+
+test "the rules hold whatever fails, on any plan" (seed: u64) { rehearse_with_failures(seed) }
