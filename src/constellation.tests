@@ -20,11 +20,24 @@ data Request { node: Text, tick: Int, id: Text, action: Action }
 
 type Action = create(destination: Text) | send(to: Text) | drop
 
+// What a node may be set to do wrong. After the first four, its answer isn't carried out.
+table Misdeed    | is_heard: Bool {
+  is_late        | false
+  exits          | false
+  babbles        | false
+  skips_a_tick   | false
+  talks_on       | true
+  reuses_an_id   | true
+  sends_anothers | true
+  drops_anothers | true
+}
+
 // The nodes' routing software, and all that they know between them.
 port Nodes {
   told(node: Str, tick: Int, line: Str)
   acknowledges(node: Str, tick: Int) -> Text
   thinking_time() -> Duration
+  misdeed(node: Str, tick: Int) -> Misdeed?
 }
 
 shared type RandomNodes {
@@ -36,6 +49,10 @@ shared type RandomNodes {
   settled: List<Text> = [],       // The bundles that were delivered or dropped.
   promises: List<Promise> = [],
   requests: List<Request> = [],
+  misdeeds: List<Misdeed?> = [none, none, none],  // What each node does wrong, at `bad_tick`.
+  bad_tick: Int = 0,
+  // The bundle that a node tried to send or drop, and didn't have.
+  stolen: Map<Text, Text> = Map(),
 }
 
 data Created { destination: Text, tick: Int }
@@ -80,6 +97,18 @@ RandomNodes is Nodes {
 
   fn acknowledges(edit self, node: Str, tick: Int) -> Text {
     var create = List<Text>(), send = List<Text>(), drop = List<Text>()
+    match @misdeed(node, tick) {
+      some(:reuses_an_id) => {
+        // Only the first such node in the plan gets the id, and only once.
+        @requests.push(Request { node, tick, id: "prize", action: :create("a") })
+        for _ in 0..2 { create.push(`{"id":"prize","destination":"a"}`) }
+      }
+      some(:sends_anothers) =>
+        send.push(json.object().put("id", @steal(node)).put("to", "b").finish())
+      some(:drops_anothers) => drop.push(json.object().put("id", @steal(node)).finish())
+      else => {}
+    }
+
     if @rng.below(2) == 0 {
       id = "{node}{tick}"
       destination = names[@rng.below(3)]
@@ -115,12 +144,24 @@ RandomNodes is Nodes {
   }
 
   fn thinking_time(edit self) -> Duration { 300ms * @rng.below(4) }
+
+  fn misdeed(self, node: Str, tick: Int) -> Misdeed? {
+    if tick == @bad_tick { @misdeeds[position(node)] } else { none }
+  }
+}
+
+fn position(node: Str) -> Int { names.find(node) else panic("it's a node") }
+
+// Picks a bundle that's with another node, under way, delivered or dropped, if there's one.
+fn RandomNodes.steal(edit self, node: Str) -> Text {
+  ids = @created.keys().filter(id => not @held.any(each => each.0 == node and each.1 == id))
+  id: Text = @rng.choice(ids) else "nothing"
+  @stolen[node] = id
+  id
 }
 
 // How an answer begins. Its spaces tell the nodes apart in the record of what was written.
-fn opening(node: Str, tick: Int) -> Text {
-  "\{\"ack\":{" ".repeat(names.find(node) else panic("it's a node"))}{tick},"
-}
+fn opening(node: Str, tick: Int) -> Text { "\{\"ack\":{" ".repeat(position(node))}{tick}," }
 
 // A node that's killed during its write may or may not have got its answer into the pipe.
 type Written = yes | no | maybe
@@ -235,12 +276,23 @@ fn RandomNodes.last_tick(self) -> Int {
   @windows.map(window => window.last + window.delay).max() else 0
 }
 
+type GivesUp {}
+
 fn run_node(name: Str) -> u8 {
   io.each_stdin_line(line => {
     tick = json.parse(line).at("tick").int()
     Nodes.told(name, tick, line.utf8_lossy())
     _ = tasks.sleep(Nodes.thinking_time())
-    io.write_stdout("{Nodes.acknowledges(name, tick)}\n")
+    misdeed = Nodes.misdeed(name, tick)
+    if misdeed == :is_late { _ = tasks.sleep(11s) }
+    if misdeed == :exits { fail GivesUp {} }
+    answer = Nodes.acknowledges(name, tick)
+    io.write_stdout(match misdeed {
+      some(:babbles) => "hello\n{answer}\n"
+      some(:skips_a_tick) => "{answer.replace(opening(name, tick), opening(name, tick + 1))}\n"
+      some(:talks_on) => "{answer}\nhello\n"
+      else => "{answer}\n"
+    })
   }) catch _ {
     return 1
   }
@@ -347,3 +399,64 @@ fn rehearse_with_failures(seed: u64) {
 test "the rules hold whatever fails" { rehearse_with_failures(1) }
 
 test "the rules hold whatever fails, on any plan" (seed: u64) { rehearse_with_failures(seed) }
+
+// The report's lines about the node, which is the first to reuse an id if `is_first`.
+fn complaints(node: Str, misdeed: Misdeed, is_first: Bool) -> List<Text> {
+  stolen = Nodes.stolen.get(node) else ""
+  complaint = match misdeed {
+    :is_late => "missed the acknowledgement deadline"
+    :exits => "didn't acknowledge: it exited with code 1"
+    :babbles => "printed `hello`, which isn't an acknowledgement: must be JSON, but has a syntax error at byte 0"
+    :skips_a_tick => "acknowledged tick {Nodes.bad_tick + 1} instead"
+    :talks_on => "printed `hello` after its acknowledgement"
+    :reuses_an_id => "tried to create bundle prize, but that id is taken"
+    :sends_anothers => "tried to send bundle {stolen}, but doesn't hold it"
+    :drops_anothers => "tried to drop bundle {stolen}, but doesn't hold it"
+  }
+
+  List.filled(
+    if misdeed == :reuses_an_id and not is_first { 2 } else { 1 },
+    "Node {node} {complaint}.",
+  )
+}
+
+// What's expected depends only on what the nodes said, and not on who said it first.
+fn rehearse_with_misdeeds(seed: u64, tick: u8, misdeeds: [Misdeed?], play: fn() -> CommandResult) {
+  Nodes.misdeeds = misdeeds
+  outcome = rehearse(seed, () => {
+    Nodes.bad_tick = Int(tick) % (Nodes.last_tick() + 1)
+    play()
+  })
+
+  if misdeeds.all(misdeed => misdeed is none) { return expect_finished(outcome) }
+
+  now = Nodes.bad_tick
+  var expected: List<Text> = ["The rehearsal stopped at tick {now}."]
+  for at, name in names {
+    misdeed = misdeeds[at] else continue
+    expected += complaints(name, misdeed, is_first: not misdeeds[..at].has(:reuses_an_id))
+  }
+
+  (ending, bundles) = parts_of(outcome.stdout)
+  expect outcome.exit_code == 1 and ending == expected
+  expect names.all(name => Nodes.latest_tick.get(name) == now)
+
+  heard = names.filter(name => misdeeds[position(name)]?.is_heard else true)
+  expect bundles == Nodes.bundle_lines(now, heard)
+}
+
+test "every node that does wrong is named, and every bundle is accounted for" (
+  seed: u64,
+  tick: u8,
+  misdeeds: [Misdeed?; 3],
+) {
+  rehearse_with_misdeeds(seed, tick, misdeeds, () => run_command("plan"))
+}
+
+test "wrongdoing is reported alike in whatever order the processes run" (
+  seed: u64,
+  tick: u8,
+  misdeeds: [Misdeed?; 3],
+) {
+  rehearse_with_misdeeds(seed, tick, misdeeds, () => simulate(only: [], () => run_command("plan")))
+}
