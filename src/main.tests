@@ -103,3 +103,41 @@ test "a deadline of no time is refused" {
     expect refusal.exit_code == 2 and refusal.stderr.contains("has to be more than 0s")
   })
 }
+
+type Conduct = behaves | sends_x | drops_x | talks_on | babbles | breaks_off | leaves | is_silent
+
+// A node that does that `pause` after it's told of tick 0, and acknowledges tick 1 if it can.
+fn node_that(conduct: Conduct, pause: Duration) -> Script {
+  sends = `{"ack":0,"create":[{"id":"x","destination":"b"}],"send":[{"id":"x","to":"b"}]}`
+  output: Text = match conduct {
+    :behaves => `{"ack":0}` + "\n"
+    :sends_x | :leaves => sends + "\n"
+    :drops_x => `{"ack":0,"drop":[{"id":"x"}]}` + "\n"
+    :talks_on => sends + "\nhello\n"
+    :babbles => "hello\n"
+    :breaks_off => sends
+    :is_silent => ""
+  }
+
+  steps: List<ScriptStep> = [:read_until("\n"), :sleep(pause), :stdout(output)]
+  if conduct is :breaks_off | :leaves { return Script { steps, code: 3 } }
+  Script { steps: steps + answer(`{"ack":1}`) + [:read_to_end] }
+}
+
+test "whatever two nodes do, the report is the same whichever does it first" {
+  first = each(Conduct.all)
+  second = each(Conduct.all)
+  with_plan(one_contact, () => {
+    outcomes = [(1s, 2s), (2s, 1s), (0s, 0s)].map(pauses => {
+      Exec.register("router", node_that(first, pauses.0))
+      Exec.register("other router", node_that(second, pauses.1))
+      run_command("plan")
+    })
+
+    is_right = first is :behaves | :sends_x
+      and second is :behaves | :sends_x
+      and (first, second) != (:sends_x, :sends_x)
+    expect outcomes[0].exit_code == if is_right { 0 } else { 1 }
+    expect outcomes[1] == outcomes[0] and outcomes[2] == outcomes[0]
+  })
+}
