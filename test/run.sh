@@ -89,3 +89,41 @@ expect_text out "Node absent didn't acknowledge: it couldn't be started (no such
 expect_text out "Node crashes didn't acknowledge: it exited with code 7."
 expect_text out "Node chatty printed \`y\`, which isn't an acknowledgement"
 expect_text err 'out of fuel'
+
+# The deadline holds while one node floods its pipe, and another leaves its own full.
+cat > sends_much.py <<'END'
+import json, sys
+input()
+print(json.dumps({"ack": 0, "create": [{"id": "x", "destination": "elsewhere"}],
+                  "send": [{"id": "x", "to": "deaf", "payload": "y" * 1_000_000}]}), flush=True)
+input()
+print('{"ack":1}', flush=True)
+sys.stdin.read()
+END
+cat > jams.sh <<'END'
+read -r message
+echo '{"ack":0}'
+case $1 in
+  deaf) exec sleep 100 ;;
+  mute) exec sleep 100 >&- ;;
+  floods) read -r message; exec yes ;;
+esac
+END
+cat > jams.plan <<'END'
+node good python3 sends_much.py
+node deaf sh jams.sh deaf
+node mute sh jams.sh mute
+node floods sh jams.sh floods
+contact good deaf from 0 to 0 delay 1
+END
+
+expect_exit 1 "$PROGRAM" jams.plan --deadline 4s
+cut -d : -f 1 out | head -n 5 > ending
+diff - ending <<'END'
+The rehearsal stopped at tick 1.
+  Node deaf missed the acknowledgement deadline.
+  Node mute missed the acknowledgement deadline.
+  Node floods printed `y`, which isn't an acknowledgement
+
+END
+expect_text out 'held by deaf'
