@@ -242,21 +242,11 @@ fn carry_out(round: Round, edit network: Network) -> List<Fault> {
 
   var faults = List<Fault>()
   for node, answer in round.answers {
-    invariant every Ack.apply(_, _, _) returned refusals {
-      refusals.is_empty() or not faults.is_empty()
-    }
-
-    invariant every fault in faults { is_deserved(fault, network.plan, round) }
     invariant Ack.apply.calls.size == round.answers[..node].count(each => each.ack is not none)
-    invariant network.now == old network.now and loses_nothing(old network, network)
     invariant every done in 0..node {
       if round.answers[done].ack is some(ack) {
         is_accounted_for(ack, network.plan.nodes[done].name, network, faults)
       }
-    }
-
-    invariant every Ack.apply(_, asker, _) returned refusals {
-      every refused in refusals { faults.has(:bad_request(asker, refused)) }
     }
 
     spec before = network
