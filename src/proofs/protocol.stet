@@ -1,0 +1,40 @@
+// Lemmas for the claims in messages.stet and requests.stet.
+part of protocol
+
+proof fn is_in_its_message(
+  parcel: Parcel,
+  parcels: [Parcel],
+  message: TickMessage,
+  network: Network,
+) {
+  require parcels.has(parcel) and message.node == recipient(parcel)
+  require message.arrived.map(each => some(each))
+    == arrivals(message.node, parcels, network.bundles)
+  require message.returned == returns(message.node, parcels)
+  claim hands_over(message, parcel)
+}
+
+proof fn links_are_the_open_ones(message: TickMessage, network: Network) {
+  require message.tick == network.now and message.links == links_of(message.node, network.open)
+  claim has_open_links(message, network.plan)
+
+  prove every link: Link {
+    message.links.has(link) == any contact in network.open {
+      can_talk(contact, message.node, link.to, message.tick) and contact.delay == link.delay
+    }
+  }
+}
+
+proof fn is_due_once(parcels: [Parcel], network: Network, id: Name, node: Name) {
+  require are_due(parcels, network) and network.bundles.has(id)
+  claim parcels.count(each => each.id == id and recipient(each) == node)
+    == times_due(id, node, network)
+}
+
+pub proof fn send_stays_done(send: Send, node: Name, tick: Int, before: Network, after: Network) {
+  about send.is_done(node, tick, before), loses_nothing(before, after)
+
+  require loses_nothing(before, after)
+
+  claim if send.is_done(node, tick, before) { send.is_done(node, tick, after) }
+}
