@@ -5,6 +5,8 @@
 - **May a link's delay be 0?** A node hears from the harness once in each tick, so it couldn't get a bundle in the tick it was sent. A plan with a delay of 0 is refused.
 - **Who makes the bundles?** The spec's plan lists only contacts, so the nodes do.
 - **May a node copy a bundle, as epidemic routing does?** A bundle is in one place at a time here, so that it has one fate. A node that wants a copy creates a bundle with a new id.
+- **Should an answer have a size limit?** The spec gives none, so there's none. But a node that prints without ever ending its line can use up the harness's memory before the deadline, and then there's no report to name it, which breaks rule 5.
+- **Is a bundle delivered if its destination fails in the tick it arrives?** It counts as delivered, or as held by a relay, once it's in that node's message, even if the node never reads or acknowledges that.
 
 ## Rules that must always hold
 1. No node is told about tick t+1 until every node has acknowledged tick t.

@@ -53,15 +53,20 @@ The rehearsal stops, and the report names the node, if it misses the deadline, e
 
 ## What's proved, and what's tested
 Proved, for every plan and whatever the nodes answer:
-- No message for a tick is queued until an acknowledgement of the tick before has been recorded for every node. A rehearsal only counts as finished once that's so for its last tick.
-- A bundle only crosses a contact that was open at the tick it was sent, and comes off the link exactly that contact's delay later. If no contact was open, it's due back at its sender at the next tick.
-- The harness never loses its record of a bundle. One that's under way is bound for just one node at one tick, and none is still on a link at the last tick.
-- A node that's recorded as late, or as giving a bad answer, stops the rehearsal and is listed among its faults.
+- **The plan.** A plan that's accepted has no two contacts that overlap, and each joins two of its nodes. So an open link has one delay, and that's both what a node is told and what its bundle takes.
+- **The clock.** Every node is told of every tick, once and in order, until the rehearsal ends. None is told of a tick until every node has acknowledged the one before. A rehearsal only counts as finished once every node has acknowledged its last tick.
+- **Messages.** A node's message has the links that are open for it, and no others. Each bundle that's due is in just one message, the right node's, and no other bundle is in any.
+- **Delays.** A bundle only crosses a contact that was open at the tick it was sent. It's in the neighbor's message, with its payload, exactly the delay later, or back in its sender's at the next tick if the link was closed, unless the clock stops first.
+- **Requests.** Each create, send and drop in an acknowledgement is carried out, in the plan's order of nodes, or else stops the rehearsal and is listed as that node's fault. One is refused just when the id is taken, or the node doesn't have the bundle. Nothing else creates, sends or drops one.
+- **No bundle vanishes.** However the rehearsal ends, each bundle that was created is in the final records. Its route is unbroken, a delivery or a drop is final, and none is still on a link at the last tick.
+- **Faults.** Unless the harness is interrupted, a node that doesn't acknowledge a tick stops the rehearsal and is listed among its faults. So does one whose answer is wrong. Only a node with a fault on record is listed, and nothing else ends a rehearsal early.
+- **The report.** Its table is made from one row for each bundle, with that bundle's id and fate, and the totals count each bundle under just one fate. The command prints that report or else exits with 3, and exits with 0 after a rehearsal only if it finished.
 
-Only tested:
-- Reading the plan, the JSON and the pipes, timing the deadline, stopping the processes, and signals.
-- Passing on each part of an answer, and putting each link and each bundle that's due in the right node's message.
-- That a node can only send or drop what it holds, and the report's fates, times and words.
-- That the report doesn't depend on which node answers first.
+The proofs stop at the pipes. A node counts as told once its line is queued for it, and as having acknowledged once a line from it has been parsed. They don't rule out a panic, running out of memory, or a wait that never ends. These are only tested:
+- That the plan is read as it was written, and the JSON in both directions.
+- The pipes, starting and stopping the processes, noticing that one has exited, and signals.
+- That the deadline is neither early nor late. It's only proved that nobody is called late before two readings of the clock are that far apart.
+- The report's words and layout, including the lines that name the faulty nodes, and its routes and times.
+- That the whole report is the same whichever node answers first. It's only proved that one node's line can't affect another's answer, and that answers are carried out in the plan's order.
 
-Simulated rehearsals, with random plans, random routing and failing processes, check the tick order and count the bundles at every step from the nodes' side. The scripts in test/ run real processes.
+Simulated rehearsals run random plans with random routing, with processes that fail, and with several nodes that do wrong at once. They check the tick order and count the bundles at every step from the nodes' side, and compare the report with one that's worked out from what the nodes said. The scripts in test/ run real processes.
