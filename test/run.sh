@@ -127,3 +127,24 @@ The rehearsal stopped at tick 1.
 
 END
 expect_text out 'held by deaf'
+
+# The node suspends the harness for longer than the deadline, as Ctrl-Z would, and at once prints
+# more than a pipe holds. It does that when it's told of tick 0, and again when its input ends.
+cat > suspends.py <<'END'
+import os, signal, sys, threading
+
+def print_while_suspended(line):
+    harness = int(open("harness").read())
+    os.kill(harness, signal.SIGSTOP)
+    threading.Timer(4, os.kill, [harness, signal.SIGCONT]).start()
+    print(line, flush=True)
+
+input()
+print_while_suspended('{"ack":0' + " " * 1_000_000 + "}")
+sys.stdin.read()
+print_while_suspended("goodbye" * 1_000_000)
+END
+echo 'node prompt python3 suspends.py' > suspends.plan
+
+expect_exit 0 sh -c 'echo $$ > harness; exec "$0" suspends.plan --deadline 3s' "$PROGRAM"
+printf 'The rehearsal finished at tick 0.\n\nNo bundles were created.\n' | diff - out
