@@ -5,7 +5,7 @@ import json
 import random
 import sim
 import tasks
-import server/scenarios { CommandResult, run_command }
+import server/scenarios { CommandResult, main_host, run_command, start_command, wait }
 import ./main
 
 const names: List<Text> = ["a", "b", "c"]
@@ -459,4 +459,29 @@ test "wrongdoing is reported alike in whatever order the processes run" (
   misdeeds: [Misdeed?; 3],
 ) {
   rehearse_with_misdeeds(seed, tick, misdeeds, () => simulate(only: [], () => run_command("plan")))
+}
+
+// Holds up the whole machine for `length`, once the rehearsal has run for `after`.
+data Stall { after: Tenths, length: Seconds }
+
+type Tenths = Int where 0 <= it <= 30
+type Seconds = Int where 0 <= it <= 60
+
+fn run_with_stalls(stalls: [Stall]) -> CommandResult {
+  harness = start_command("plan")
+  for stall in stalls {
+    wait(100ms * stall.after)
+    main_host().pause(1s * stall.length)
+    wait(1s * stall.length)
+  }
+
+  exit_code = harness.wait_for_exit(1m) else panic("the rehearsal doesn't end")
+  CommandResult { exit_code, stdout: harness.stdout(), stderr: harness.stderr() }
+}
+
+test "stalls don't change the report, whenever they come and however long they last" (
+  seed: u64,
+  stalls: [Stall; 3],
+) {
+  expect_finished(rehearse(seed, () => run_with_stalls(stalls)))
 }
