@@ -23,6 +23,7 @@
 - A destination needn't be in the plan. A bundle that a node addresses to itself is only delivered if it comes back over a link.
 - A payload belongs to one hop, so a node passes it on itself, and may change it.
 - A bundle that's on its way back to its sender when the rehearsal ends is reported as held by that sender.
+- A stall of the harness's own, as after Ctrl-Z, uses up at most a tenth of the deadline, or 2 ms if that's more, however long it lasts.
 - When a node does wrong, the others still have until the deadline, and the report names every node that did wrong in that tick.
 - In the tick that stops a rehearsal, each acknowledgement is still carried out, apart from the parts that are refused. A line that's late, malformed, for another tick or extra isn't carried out, so it creates no bundles.
 - An unknown field makes an acknowledgement malformed.

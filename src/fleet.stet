@@ -4,6 +4,7 @@ import exec { ExitStatus }
 import streams { LineReader }
 import system
 import tasks
+import ./countdown { Countdown }
 import ./plan { Node, Tick }
 import ./protocol { TickMessage }
 import ./round { Round }
@@ -75,13 +76,13 @@ pub fn Fleet.collect(edit self, tick: Tick, deadline: Duration) -> Round {
     if member.exit is some(status) { round.give_up_on(node, :ended(status)) }
   }
 
-  began = Clock.monotonic()
+  var countdown = Countdown.new(deadline, Clock.monotonic())
   while round.is_waiting() and not is_canceled() {
-    // The pipes are read once more after time is up, so a stall here isn't blamed on a node.
-    time_left = max(deadline - (Clock.monotonic() - began), 0s)
-    tasks.limit_waits(time_left, () => @processes.wait())
+    // The pipes are read once more after time is up, so an answer that's waiting there counts.
+    countdown.advance_to(Clock.monotonic())
+    tasks.limit_waits(countdown.next_wait(), () => @processes.wait())
     while @processes.next() is some(event) { @handle(event, edit round) }
-    if time_left == 0s { round.expire() }
+    if countdown.is_over() { round.expire() }
   }
 
   round
@@ -115,19 +116,26 @@ fn Fleet.handle(edit self, take event: children.Event<Int>, edit round: Round) {
 // Ends each node's input, which asks it to exit, and stops any that's still running after `time`.
 // Returns how each node ended, which is none if the task was canceled first.
 pub fn Fleet.finish(edit self, time: Duration) -> List<ExitStatus?> {
-  for node in 0..@members.size {
-    @processes.close(node)
-    @processes.set_time_limit(node, time)
+  for node in 0..@members.size { @processes.close(node) }
+
+  var countdown = Countdown.new(time, Clock.monotonic())
+  while not @processes.is_empty() and not is_canceled() and not countdown.is_over() {
+    countdown.advance_to(Clock.monotonic())
+    @record_exits(countdown.next_wait())
   }
 
-  while not @processes.is_empty() and not is_canceled() {
-    @processes.wait()
-    while @processes.next() is some(event) {
-      if event is :exited(node, result) { @members[node].exit = result.status }
-    }
-  }
+  for node in 0..@members.size { @processes.set_time_limit(node, 0s) }
+  while not @processes.is_empty() and not is_canceled() { @record_exits(forever) }
 
   @members.map(member => member.exit)
+}
+
+// Waits up to `time` for news of the nodes, and ignores what they print.
+fn Fleet.record_exits(edit self, time: Duration) {
+  tasks.limit_waits(time, () => @processes.wait())
+  while @processes.next() is some(event) {
+    if event is :exited(node, result) { @members[node].exit = result.status }
+  }
 }
 
 // Stops the nodes that are still running, and waits until they're gone.

@@ -60,6 +60,19 @@ test "a node that misses the deadline is named, and the exit code is 1" {
   })
 }
 
+test "a silent node is still named after the harness has been suspended" {
+  with_plan(one_contact, () => {
+    register_nodes(pause: 1h)
+    harness = start_command("plan")
+    wait(2s)
+    harness.signal(:stop)
+    wait(1m)
+    harness.signal(:cont)
+    expect harness.wait_for_exit(6s) is none and harness.wait_for_exit(3s) == 1
+    expect harness.stdout().lines()[1] == "  Node b missed the acknowledgement deadline."
+  })
+}
+
 test "Ctrl-C stops the nodes, and the report still comes" {
   with_plan(one_contact, () => {
     register_nodes(pause: 1h)
