@@ -148,3 +148,13 @@ echo 'node prompt python3 suspends.py' > suspends.plan
 
 expect_exit 0 sh -c 'echo $$ > harness; exec "$0" suspends.plan --deadline 3s' "$PROGRAM"
 printf 'The rehearsal finished at tick 0.\n\nNo bundles were created.\n' | diff - out
+
+# A line that never ends is given up on, long before it could use up the memory.
+cat > endless.plan <<'END'
+node good python3 examples/router.py --send 0 endless 9
+node endless sh -c 'head -c 200000000 /dev/zero; exec sleep 100'
+END
+
+expect_exit 1 "$PROGRAM" endless.plan
+expect_text out 'Node endless printed a line of more than 64,000,000 bytes (see --max-answer).'
+expect_text out 'held by good'
