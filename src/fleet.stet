@@ -14,10 +14,10 @@ pub const grace = 1s
 
 type Member { output: LineReader, exit: ExitStatus? = none }
 
-pub type Fleet { processes: Children<Int>, members: List<Member> }
+pub type Fleet { processes: Children<Int>, members: List<Member>, max_line_bytes: Size }
 
 // A node that can't be started shows up in the first round, as one that has ended.
-pub fn Fleet.start(nodes: [Node]) -> Fleet {
+pub fn Fleet.start(nodes: [Node], max_line_bytes: Size) -> Fleet {
   claim result.size() == nodes.size
 
   options = exec.Start {
@@ -37,7 +37,7 @@ pub fn Fleet.start(nodes: [Node]) -> Fleet {
   }
 
   members = nodes.map(_ => Member { output: LineReader.new(system.no_limit) })
-  Fleet { processes, members }
+  Fleet { processes, members, max_line_bytes }
 }
 
 pub fn Fleet.size(self) -> Size { @members.size }

@@ -3,6 +3,8 @@ import ./round { Problem }
 
 with Exec, Scripts = FakeExec.new(), Net = FakeStreams.new()
 
+const max_line_bytes = 40
+
 const told: ScriptStep = :read_until("\n")
 
 fn ack(tick: Int) -> ScriptStep { :stdout("\{\"ack\":{tick}}\n") }
@@ -15,7 +17,7 @@ fn fleet_of(scripts: [Script]) -> Fleet {
     nodes.push(Node { name: "n{at}", program: "program{at}", arguments: [] })
   }
 
-  Fleet.start(nodes)
+  Fleet.start(nodes, max_line_bytes)
 }
 
 // Plays one tick with a deadline of 10 s, and returns each node's problem.
@@ -69,4 +71,44 @@ test "a node that won't exit is killed" {
   expect fleet.play(0) == [none]
   expect fleet.finish(10s) == [:timed_out]
   expect Exec.signals.has(:kill)
+}
+
+type Padding = Int where 0 <= it <= 60
+type PieceSize = Int where 1 <= it <= 100
+
+// A node's acknowledgement, its newline if `is_ended`, and then `extra` spaces with no newline.
+data Output { padding: Padding, is_ended: Bool, extra: Padding, piece_size: PieceSize }
+
+fn Output.first_line(self) -> Text {
+  `{"ack":0}` + " ".repeat(@padding) + if @is_ended { "\n" } else { " ".repeat(@extra) }
+}
+
+fn Output.script(self) -> Script {
+  text = @first_line() + if @is_ended { " ".repeat(@extra) } else { "" }
+  var steps: List<ScriptStep> = [told]
+  for piece in text.bytes.chunks(@piece_size) {
+    steps += [:stdout(piece.utf8_lossy()), :sleep(1ms)]
+  }
+
+  Script { steps: steps + [:read_to_end] }
+}
+
+test "a line is refused just when it's too long, ended or not, however it's split up" (
+  outputs: [Output; 2],
+) {
+  // The silent node keeps the round open until the others have printed everything.
+  var fleet = fleet_of(outputs.map(output => output.script()) + [Script { steps: [:read_to_end] }])
+  for node in 0..2 { fleet.tell(node, TickMessage { tick: 0, node: "n{node}" }) }
+  round = fleet.collect(0, 10s)
+
+  for node, output in outputs {
+    fits = output.first_line().size <= max_line_bytes
+    answer = round.answers[node]
+    expect (answer.ack is not none) == (fits and output.is_ended)
+    if not fits or output.extra > max_line_bytes {
+      expect answer.problem == :long_line(max_line_bytes)
+    } else {
+      expect answer.problem == if output.is_ended { none } else { :missed_deadline }
+    }
+  }
 }

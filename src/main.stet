@@ -1,4 +1,4 @@
-// rehearse PLAN [--deadline DURATION]
+// rehearse PLAN [--deadline DURATION] [--max-answer BYTES]
 //
 // Exits with 0 if the rehearsal finished, 1 if a node stopped it, 2 if the plan or an option is
 // wrong, and 3 if the report couldn't be written.
@@ -14,12 +14,16 @@ import ./report
 // Runs each node of a contact plan as a process, and plays the plan on a shared virtual clock.
 data Options {
   plan: cli.File,
-  deadline: Deadline = 10s,  // the real time that nodes have to acknowledge each tick
+  deadline: Deadline = 10s,            // the real time that nodes have to acknowledge each tick
+  max_answer: ByteLimit = 64_000_000,  // the longest line that a node may print
 }
 
-Options is cli.Cli { plan as "PLAN", deadline as "--deadline DURATION" }
+Options is cli.Cli {
+  plan as "PLAN", deadline as "--deadline DURATION", max_answer as "--max-answer BYTES"
+}
 
 type Deadline = Duration where it > 0s, "has to be more than 0s"
+type ByteLimit = Size where it > 0, "has to be more than 0"
 
 // How long after a signal the harness may take to stop its nodes.
 const cleanup_time = fleet.grace + 10s
@@ -38,7 +42,9 @@ fn main() -> u8 {
   claim rehearsal.run never called or result == 3 or io.write_stdout returned _
 
   // A rehearsal that didn't finish never looks like a success.
-  claim every rehearsal.run(_, _) returned outcome { result != 0 or outcome.ending is :finished(_) }
+  claim every rehearsal.run(_, _, _) returned outcome {
+    result != 0 or outcome.ending is :finished(_)
+  }
 
   options = cli.read<Options>("rehearse") catch e { return cli.report(e) }
   text = io.read_text(options.plan.path()) catch e { return complain(2, e.unquoted()) }
@@ -49,7 +55,7 @@ fn main() -> u8 {
 
   // A signal only cuts the rehearsal short, so its bundles are still accounted for.
   (outcome, received) = sockets.until_signal([:int, :term, :hup], cleanup_time, () => {
-    rehearsal.run(contact_plan, options.deadline)
+    rehearsal.run(contact_plan, options.deadline, options.max_answer)
   })
 
   io.write_stdout(report.text(outcome)) catch e { return complain(3, "the report was lost: {e}") }

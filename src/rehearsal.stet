@@ -20,7 +20,8 @@ pub type Ending = finished(List<BadExit>) | stopped(List<Fault>) | interrupted
 pub data Outcome { ending: Ending, network: Network }
 
 // `deadline` is the real time that the nodes have to acknowledge each tick, and to exit at the end.
-pub fn run(plan: Plan, deadline: Duration) -> Outcome {
+// `max_line_bytes` limits each line that they print, with its ending.
+pub fn run(plan: Plan, deadline: Duration, max_line_bytes: Size) -> Outcome {
   // The plan is played once, so `play`'s claims are about the whole rehearsal.
   claim before play(played, _, _) { played == plan and not play called }
   claim last play returned outcome and identical(outcome, result)
@@ -33,7 +34,7 @@ pub fn run(plan: Plan, deadline: Duration) -> Outcome {
   claim never uses Network.drop except [Ack.apply]
   claim never uses Ack.apply except [carry_out]
 
-  var fleet = Fleet.start(plan.nodes)
+  var fleet = Fleet.start(plan.nodes, max_line_bytes)
   outcome = play(plan, edit fleet, deadline)
   fleet.stop()
   outcome

@@ -20,7 +20,7 @@ fn script(node: Str, answers: [Text], pause: Duration = 0s, code: Int = 0) {
   Exec.register(node, Script { steps: steps + [:read_to_end], code })
 }
 
-fn rehearse() -> Outcome { run(plan.parse(one_contact), 10s) }
+fn rehearse() -> Outcome { run(plan.parse(one_contact), 10s, max_line_bytes: 1000) }
 
 fn Outcome.fate_of(self, id: Name) -> Fate { @network.bundles[id].fate(@network.now) }
 

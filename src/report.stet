@@ -75,6 +75,8 @@ fn describe_problem(problem: Problem) -> Text {
     :unreadable(line, reason) => "printed {quote(line)}, which isn't an acknowledgement: {reason}"
     :wrong_tick(tick) => "acknowledged tick {tick} instead"
     :extra_line(line) => "printed {quote(line)} after its acknowledgement"
+    :long_line(max_bytes) =>
+      "printed a line of more than {max_bytes.with_commas()} bytes (see --max-answer)"
   }
 }
 

@@ -10,6 +10,7 @@ pub type Problem =
   | unreadable(line: Text, reason: Text)
   | wrong_tick(Tick)
   | extra_line(Text)
+  | long_line(max_bytes: Size)
 
 // A node has both if it went on talking after its acknowledgement.
 pub data Answer { ack: Ack? = none, problem: Problem? = none }
