@@ -5,7 +5,7 @@
 - **May a link's delay be 0?** A node hears from the harness once in each tick, so it couldn't get a bundle in the tick it was sent. A plan with a delay of 0 is refused.
 - **Who makes the bundles?** The spec's plan lists only contacts, so the nodes do.
 - **May a node copy a bundle, as epidemic routing does?** A bundle is in one place at a time here, so that it has one fate. A node that wants a copy creates a bundle with a new id.
-- **Should an answer have a size limit?** The spec gives none, so there's none. But a node that prints without ever ending its line can use up the harness's memory before the deadline, and then there's no report to name it, which breaks rule 5.
+- **How long may an answer be?** The spec gives no limit, but without one a node that never ends its line uses up the memory, and there's no report. So it's 64 MB, which is about 800,000 bundles created and sent in one tick, and `--max-answer` changes it.
 - **Is a bundle delivered if its destination fails in the tick it arrives?** It counts as delivered, or as held by a relay, once it's in that node's message, even if the node never reads or acknowledges that.
 
 ## Rules that must always hold
@@ -25,7 +25,7 @@
 - A bundle that's on its way back to its sender when the rehearsal ends is reported as held by that sender.
 - A stall of the harness's own, as after Ctrl-Z, uses up at most a tenth of the deadline, or 2 ms if that's more, however long it lasts.
 - When a node does wrong, the others still have until the deadline, and the report names every node that did wrong in that tick.
-- In the tick that stops a rehearsal, each acknowledgement is still carried out, apart from the parts that are refused. A line that's late, malformed, for another tick or extra isn't carried out, so it creates no bundles.
+- In the tick that stops a rehearsal, each acknowledgement is still carried out, apart from the parts that are refused. A line that's late, too long, malformed, for another tick or extra isn't carried out, so it creates no bundles.
 - An unknown field makes an acknowledgement malformed.
 - A node that exits after acknowledging a tick is blamed at the next one. An extra line is blamed at the tick in which it's read.
 - After the last tick, nodes have the deadline's time to exit, and what they print is ignored. One that fails or has to be stopped then is noted in the report, and the exit code is still 0.

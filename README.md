@@ -47,7 +47,7 @@ It answers with one line on standard output, and flushes it. Only `ack` is requi
 
 A bundle is delivered when it arrives at its destination, and goes no further. A node should exit when its input ends. It can log to standard error, which is the harness's own.
 
-The rehearsal stops, and the report names the node, if it misses the deadline, exits early, prints anything else on standard output, reuses an id, or sends or drops a bundle that it doesn't hold. An answer has no size limit, so a node that prints without ever ending its line takes the harness's memory until the deadline.
+The rehearsal stops, and the report names the node, if it misses the deadline, exits early, prints anything else on standard output, reuses an id, or sends or drops a bundle that it doesn't hold. It also stops if a line, with its newline, is longer than `--max-answer BYTES`, which is 64,000,000 by default. The harness may hold that much for each node, so lower it for a constellation of hundreds.
 
 [examples/router.py](examples/router.py) is a whole node.
 

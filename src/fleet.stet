@@ -36,7 +36,7 @@ pub fn Fleet.start(nodes: [Node], max_line_bytes: Size) -> Fleet {
     }
   }
 
-  members = nodes.map(_ => Member { output: LineReader.new(system.no_limit) })
+  members = nodes.map(_ => Member { output: LineReader.new_fail_fast(max_line_bytes) })
   Fleet { processes, members, max_line_bytes }
 }
 
@@ -101,8 +101,10 @@ fn Fleet.handle(edit self, take event: children.Event<Int>, edit round: Round) {
     :output(node, chunk) => {
       var unread = chunk
       edit output = @members[node].output
-      while (output.next_from_buffer(edit unread, false) catch _ { panic("lines have no limit") }) {
-        round.hear(node, output.line())
+      {
+        while output.next_from_buffer(edit unread, false) { round.hear(node, output.line()) }
+      } catch _ {
+        round.cut_off(node, @max_line_bytes)
       }
     }
     :exited(node, result) => {

@@ -23,7 +23,7 @@ Options is cli.Cli {
 }
 
 type Deadline = Duration where it > 0s, "has to be more than 0s"
-type ByteLimit = Size where it > 0, "has to be more than 0"
+type ByteLimit = Int where 1 <= it <= system.no_limit
 
 // How long after a signal the harness may take to stop its nodes.
 const cleanup_time = fleet.grace + 10s

@@ -73,6 +73,16 @@ test "a silent node is still named after the harness has been suspended" {
   })
 }
 
+test "--max-answer limits a node's line, with its newline" {
+  with_plan(one_contact, () => {
+    register_nodes(pause: 1s)
+    expect run_command("plan --max-answer 79").exit_code == 0
+    expect run_command("plan --max-answer 78").stdout.lines()[1]
+      == "  Node a printed a line of more than 78 bytes (see --max-answer)."
+    expect run_command("plan --max-answer 0").exit_code == 2
+  })
+}
+
 test "Ctrl-C stops the nodes, and the report still comes" {
   with_plan(one_contact, () => {
     register_nodes(pause: 1h)

@@ -78,6 +78,14 @@ fn answered(answer: Answer, tick: Tick, line: [u8]) -> Answer {
   next
 }
 
+// Takes the place of `hear` for a line that's too long to keep.
+pub fn Round.cut_off(edit self, node: Int, max_bytes: Size) {
+  claim every other, answer in old @answers { other == node or @answers[other] == answer }
+  claim @answers[node].ack == (old @answers)[node].ack and @answers[node].problem is not none
+
+  if @answers[node].problem is none { @answers[node].problem = :long_line(max_bytes) }
+}
+
 // Stops waiting for the node, unless it has answered already.
 pub fn Round.give_up_on(edit self, node: Int, problem: Problem) {
   claim every other, answer in old @answers {
