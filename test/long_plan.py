@@ -1,0 +1,33 @@
+#!/usr/bin/env python3
+"""Checks that a tick doesn't get slower for the contacts that aren't open at it.
+
+Each plan is timed against one of the same length that has a single contact.
+"""
+import os
+import subprocess
+import time
+
+TICKS = 60_000
+PAIRS = ["a b", "b c", "a c"]
+
+with open("node.sh", "w") as file:
+    file.write('tick=0; while read -r _; do echo "{\\"ack\\":$tick}"; tick=$((tick + 1)); done')
+
+
+def rehearse(contacts, timeout=None):
+    """Takes each contact's nodes, first tick and last tick, and returns the seconds that it took."""
+    with open("plan", "w") as file:
+        file.writelines(f"node {name} sh node.sh\n" for name in "abc")
+        file.writelines(f"contact {pair} from {first} to {last} delay 1\n" for pair, first, last in contacts)
+
+    began = time.monotonic()
+    report = subprocess.run([os.environ["PROGRAM"], "plan", "--deadline", "60s"],
+                            check=True, stdout=subprocess.PIPE, text=True, timeout=timeout).stdout
+    assert report.startswith(f"The rehearsal finished at tick {TICKS}.\n"), report
+    return time.monotonic() - began
+
+
+limit = 5 * rehearse([("a b", 0, TICKS - 1)])
+
+# A delay that changes as the satellites move takes a new contact each time.
+rehearse([(pair, tick, tick) for tick in range(TICKS) for pair in PAIRS], limit)
