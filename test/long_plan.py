@@ -4,6 +4,7 @@
 Each plan is timed against one of the same length that has a single contact.
 """
 import os
+import random
 import subprocess
 import time
 
@@ -17,7 +18,7 @@ with open("node.sh", "w") as file:
 def rehearse(contacts, timeout=None):
     """Takes each contact's nodes, first tick and last tick, and returns the seconds that it took."""
     with open("plan", "w") as file:
-        file.writelines(f"node {name} sh node.sh\n" for name in "abc")
+        file.writelines(f"node {name} sh node.sh\n" for name in "abcd")
         file.writelines(f"contact {pair} from {first} to {last} delay 1\n" for pair, first, last in contacts)
 
     began = time.monotonic()
@@ -31,3 +32,9 @@ limit = 5 * rehearse([("a b", 0, TICKS - 1)])
 
 # A delay that changes as the satellites move takes a new contact each time.
 rehearse([(pair, tick, tick) for tick in range(TICKS) for pair in PAIRS], limit)
+
+# It doesn't matter whether the other contacts are over or still to come, or how they're listed.
+for ticks in [range(TICKS // 2), range(TICKS // 2, TICKS)]:
+    contacts = [(pair, tick, tick) for tick in ticks for pair in PAIRS] + [("c d", 0, TICKS - 1)]
+    random.Random(0).shuffle(contacts)
+    rehearse(contacts, limit)
