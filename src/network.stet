@@ -1,5 +1,6 @@
 // The virtual clock, the links that are open, and where every bundle is.
 import ./plan { Contact, Name, Plan, Tick, has_node }
+import ./timetable { Timetable }
 
 // One crossing of a link.
 pub data Hop { from: Name, to: Name, sent: Tick, arrives: Tick }
@@ -114,7 +115,9 @@ pub type Network {
   pub readonly open: List<Contact>,
   pub readonly bundles: Map<Name, Bundle>,  // In the order they were created. None is ever removed.
   pub readonly parcels: Map<Tick, List<Parcel>>,  // By the tick at which they're handed over.
+  timetable: Timetable,
 }
+  claim @timetable.contacts == @plan.contacts and @timetable.now == @now
   claim @open == @plan.contacts.filter(contact => contact.is_open(@now))
 
   // A bundle only crosses a contact that was open when it was sent, and takes that contact's delay.
@@ -158,8 +161,9 @@ pub spec fn loses_nothing(before: Network, after: Network) -> Bool {
 pub fn Network.new(take plan: Plan) -> Network {
   claim result.now == 0 and result.plan == old plan and result.bundles.is_empty()
 
-  open = plan.contacts.filter(contact => contact.is_open(0))
-  Network { plan, now: 0, open, bundles: Map(), parcels: Map() }
+  timetable = Timetable.new(plan.contacts)
+  open = timetable.open_contacts()
+  Network { plan, now: 0, open, bundles: Map(), parcels: Map(), timetable }
 }
 
 // Whether `parcels` has each bundle that's due now just once, for the right node, and no other.
@@ -180,7 +184,8 @@ pub fn Network.advance(edit self) -> List<Parcel> {
   claim result == due_at(old @parcels, @now) and are_due(result, self)
 
   @now += 1
-  @open = @plan.contacts.filter(contact => contact.is_open(@now))
+  @timetable.advance()
+  @open = @timetable.open_contacts()
   @parcels.swap_remove(@now) else []
 }
 
