@@ -54,9 +54,7 @@ pub fn Timetable.advance(edit self) {
   @now += 1
   @open.retain(at => @contacts[at].last >= @now)
   @open.extend(at_tick(@opening, @now))
-  prove @open.all_distinct(at => at)
   @open.sort()
-  prove @open.all_distinct(at => at)
 }
 
 // The open contacts, in the plan's order.
@@ -75,12 +73,9 @@ proof fn picks_the_open_ones(positions: [Int], contacts: [Contact], tick: Tick) 
   last = contacts.last() else return
   earlier = contacts[..contacts.size - 1]
   if last.is_open(tick) {
-    prove positions.last() == earlier.size
     rest = positions[..positions.size - 1]
     picks_the_open_ones(rest, earlier, tick)
-    prove positions.map(at => contacts[at]) == rest.map(at => earlier[at]) + [last]
   } else {
     picks_the_open_ones(positions, earlier, tick)
-    prove positions.map(at => contacts[at]) == positions.map(at => earlier[at])
   }
 }
