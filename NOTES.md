@@ -6,7 +6,9 @@
 - **Who makes the bundles?** The spec's plan lists only contacts, so the nodes do.
 - **May a node copy a bundle, as epidemic routing does?** A bundle is in one place at a time here, so that it has one fate. A node that wants a copy creates a bundle with a new id.
 - **How long may an answer be?** The spec gives no limit, but without one a node that never ends its line uses up the memory, and there's no report. So it's 64 MB, which is about 800,000 bundles created and sent in one tick, and `--max-answer` changes it.
-- **Is a bundle delivered if its destination fails in the tick it arrives?** It counts as delivered, or as held by a relay, once it's in that node's message, even if the node never reads or acknowledges that.
+- **Is a bundle delivered if its destination fails in the tick it arrives?** It counts as delivered, or as held by a relay, once it's in that node's message, even if the node never reads or acknowledges that. So a bundle can be "delivered at 1" to a node that exited at tick 0, in a report that also names that node. The alternative is to report it as dropped.
+- **Should a line that's printed after the last acknowledgement fail the rehearsal?** It does if another node is still working on the last tick, and is otherwise ignored, so that a node may print a summary as it exits. The same nodes can therefore give exit code 0 or 1. The alternative is to count every such line as a fault.
+- **Should what a node started get time to finish when the node exits?** It's killed at once, so a logger such as `2> >(tee log)` can lose its last lines. The alternative is a grace period, which would delay noticing that a node has crashed.
 
 ## Rules that must always hold
 1. No node is told about tick t+1 until every node has acknowledged tick t.
@@ -18,6 +20,7 @@
 
 ## Other rules
 - A tick's answers are carried out in the plan's order of nodes. Within an answer, creates come first, then sends, then drops. Bundles that reach a node at one tick are listed in the order they were sent.
+- A node's links are listed in the plan's order of contacts.
 - A bundle that's on a link still arrives if the contact closes meanwhile. Links have no limit on capacity.
 - Sending to oneself, or to a name that isn't in the plan, is sending over a closed link.
 - A destination needn't be in the plan. A bundle that a node addresses to itself is only delivered if it comes back over a link.
@@ -29,4 +32,4 @@
 - An unknown field makes an acknowledgement malformed.
 - A node that exits after acknowledging a tick is blamed at the next one. An extra line is blamed at the tick in which it's read.
 - After the last tick, nodes have the deadline's time to exit, and what they print is ignored. One that fails or has to be stopped then is noted in the report, and the exit code is still 0.
-- Stopping a node sends SIGTERM to it and what it started, and SIGKILL a second later.
+- Stopping a node sends SIGTERM to it and what it started, and SIGKILL a second later. A node that has left its input pipe full gets SIGKILL at once, so that it can't act on part of a message.

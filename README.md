@@ -37,7 +37,7 @@ At each tick a node reads one line of JSON on standard input:
 
     {"tick":3,"node":"sat","links":[{"to":"oslo","delay":1}],"arrived":[{"id":"oslo-1","source":"oslo","destination":"perth","from":"oslo","payload":"30"}],"returned":[]}
 
-It answers with one line on standard output, and flushes it. Only `ack` is required:
+It answers with one line on standard output, and flushes it. Only `ack` is required, and a field that isn't needed is left out, never `null`:
 
     {"ack":3,"create":[{"id":"sat-1","destination":"oslo"}],"send":[{"id":"sat-1","to":"oslo","payload":"33"}],"drop":[{"id":"oslo-1","reason":"expired"}]}
 
@@ -45,7 +45,7 @@ It answers with one line on standard output, and flushes it. Only `ack` is requi
 - `send` hands over a bundle that the node holds, with any text as its `payload`. It's in the neighbor's `arrived` the link's delay later. If the link is closed, the same entry is in the sender's `returned` at the next tick, and the sender can't send or drop it before then.
 - `drop` gives up a bundle that the node holds, with an optional `reason`.
 
-A bundle is delivered when it arrives at its destination, and goes no further. A node should exit when its input ends. It can log to standard error, which is the harness's own.
+A bundle is delivered when it arrives at its destination, and goes no further. A node should exit when its input ends, and what it prints once every node has acknowledged the last tick is ignored. It can log to standard error, which is the harness's own.
 
 The rehearsal stops, and the report names the node, if it misses the deadline, exits early, prints anything else on standard output, reuses an id, or sends or drops a bundle that it doesn't hold. It also stops if a line, with its newline, is longer than `--max-answer BYTES`, which is 64,000,000 by default. The harness may hold that much for each node, so lower it for a constellation of hundreds.
 
@@ -64,9 +64,9 @@ Proved, for every plan and whatever the nodes answer:
 
 The proofs stop at the pipes. A node counts as told once its line is queued for it, and as having acknowledged once a line from it has been parsed. They don't rule out a panic, running out of memory, or a wait that never ends. These are only tested:
 - That the plan is read as it was written, and the JSON in both directions.
-- The pipes, starting and stopping the processes, noticing that one has exited, and signals.
-- That the deadline is neither early nor late. It's only proved that nobody is called late before two readings of the clock are that far apart.
-- The report's words and layout, including the lines that name the faulty nodes, and its routes and times.
-- That the whole report is the same whichever node answers first. It's only proved that one node's line can't affect another's answer, and that answers are carried out in the plan's order.
+- The pipes, the limit on a line's length, starting and stopping the processes, noticing that one has exited, and signals.
+- That the deadline is neither early nor late, and that suspending the harness doesn't get a node blamed. It's only proved that nobody is called late before two readings of the clock are that far apart.
+- The report's words and layout, including how each fate and total is written, the lines that name the faulty nodes, and its routes and times.
+- That the whole report is the same whichever node answers first. It's only proved that one node's line can't affect another's answer, and that answers are carried out in the plan's order. If a node prints an extra line, the report can depend on when that's read.
 
-Simulated rehearsals run random plans with random routing, with processes that fail, and with several nodes that do wrong at once. They check the tick order and count the bundles at every step from the nodes' side, and compare the report with one that's worked out from what the nodes said. The scripts in test/ run real processes.
+Simulated rehearsals run random plans with random routing, with processes that fail, with stalls, and with several nodes that do wrong at once. They check the tick order and count the bundles at every step from the nodes' side, and compare the report with one that's worked out from what the nodes said. The scripts in test/ run real processes.
