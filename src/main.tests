@@ -10,6 +10,8 @@ const one_contact = """
   contact a b from 0 to 0 delay 1
   """
 
+const sends_x = `{"ack":0,"create":[{"id":"x","destination":"b"}],"send":[{"id":"x","to":"b"}]}`
+
 fn with_plan(text: Str, scene: fn()) {
   scenarios.run(main, autostart: false, files: [("plan", text)], scene)
 }
@@ -18,10 +20,9 @@ fn answer(line: Str) -> List<ScriptStep> { [:read_until("\n"), :stdout("{line}\n
 
 // Node a sends a bundle to b, which takes `pause` to acknowledge the first tick.
 fn register_nodes(pause: Duration) {
-  sends = `{"ack":0,"create":[{"id":"x","destination":"b"}],"send":[{"id":"x","to":"b"}]}`
   rest = answer(`{"ack":1}`) + [:read_to_end]
   slow: List<ScriptStep> = [:sleep(pause)]
-  Exec.register("router", Script { steps: answer(sends) + rest })
+  Exec.register("router", Script { steps: answer(sends_x) + rest })
   Exec.register("other router", Script { steps: slow + answer(`{"ack":0}`) + rest })
 }
 
@@ -131,14 +132,13 @@ type Conduct = behaves | sends_x | drops_x | talks_on | babbles | breaks_off | l
 
 // A node that does that `pause` after it's told of tick 0, and acknowledges tick 1 if it can.
 fn node_that(conduct: Conduct, pause: Duration) -> Script {
-  sends = `{"ack":0,"create":[{"id":"x","destination":"b"}],"send":[{"id":"x","to":"b"}]}`
   output: Text = match conduct {
     :behaves => `{"ack":0}` + "\n"
-    :sends_x | :leaves => sends + "\n"
+    :sends_x | :leaves => sends_x + "\n"
     :drops_x => `{"ack":0,"drop":[{"id":"x"}]}` + "\n"
-    :talks_on => sends + "\nhello\n"
+    :talks_on => sends_x + "\nhello\n"
     :babbles => "hello\n"
-    :breaks_off => sends
+    :breaks_off => sends_x
     :is_silent => ""
   }
 
@@ -162,5 +162,79 @@ test "whatever two nodes do, the report is the same whichever does it first" {
       and (first, second) != (:sends_x, :sends_x)
     expect outcomes[0].exit_code == if is_right { 0 } else { 1 }
     expect outcomes[1] == outcomes[0] and outcomes[2] == outcomes[0]
+  })
+}
+
+const last_ack = "\{\"ack\":1}\n"
+const summary = "summary: all done\n"
+const finished = "The rehearsal finished at tick 1.\n"
+const stopped = "The rehearsal stopped at tick 1.\n"
+
+// Node a sends x to b. At the last tick it prints `writes` and exits, while b takes `pause`.
+fn register_closing_nodes(writes: [Text], pause: Duration, code: Int = 0) {
+  told: List<ScriptStep> = [:read_until("\n")]
+  steps = answer(sends_x) + told + writes.map(text => ScriptStep.stdout(text))
+  Exec.register("router", Script { steps, code })
+  slow: List<ScriptStep> = [:sleep(pause), :stdout(last_ack)]
+  Exec.register("other router", Script { steps: answer(`{"ack":0}`) + told + slow })
+}
+
+fn report_of_delivery(exit_code: Int, ending: Str) -> CommandResult {
+  bundles = """
+    BUNDLE  SOURCE  DESTINATION  CREATED  FATE            TOOK  RETURNS  ROUTE
+    x       a       b            0        delivered at 1  1     0        a [0-1] b
+
+    Bundles: 1 created, 1 delivered, 0 held, 0 dropped
+    Delivery time in ticks: shortest 1, mean 1.0, longest 1
+    """
+  CommandResult { exit_code, stdout: "{ending}\n{bundles}\n" }
+}
+
+test "what follows a node's last acknowledgement is ignored while another node is working" {
+  second_ack = `{"ack":1,"create":[{"id":"y","destination":"b"}]}` + "\n"
+  rest = each(summary, second_ack, "0".repeat(500))
+  writes: List<Text> = if each(false, true) { [last_ack, rest] } else { [last_ack + rest] }
+  with_plan(one_contact, () => {
+    register_closing_nodes(writes, pause: 500ms)
+    expect run_command("plan --max-answer 100") == report_of_delivery(0, finished)
+  })
+}
+
+test "a node isn't named for its summary when another stops the last tick" {
+  with_plan(one_contact, () => {
+    register_closing_nodes([last_ack, summary], pause: 5s)
+    expect run_command("plan --deadline 1s")
+      == report_of_delivery(1, stopped + "  Node b missed the acknowledgement deadline.\n")
+
+    Exec.register("other router", Script { steps: answer(`{"ack":0}`), code: 5 })
+    expect run_command("plan")
+      == report_of_delivery(1, stopped + "  Node b didn't acknowledge: it exited with code 5.\n")
+  })
+}
+
+test "a summary doesn't hide a wrong last acknowledgement, or a failure after it" {
+  with_plan(one_contact, () => {
+    register_closing_nodes([`{"ack":1,"drop":[{"id":"x"}]}` + "\n", summary], pause: 500ms)
+    expect run_command("plan")
+      == report_of_delivery(1, stopped + "  Node a tried to drop bundle x, but doesn't hold it.\n")
+
+    register_closing_nodes([last_ack, summary], pause: 500ms, code: 3)
+    expect run_command("plan")
+      == report_of_delivery(0, finished + "  After that, node a exited with code 3.\n")
+  })
+}
+
+test "a line after the acknowledgement of an earlier tick is a fault" {
+  with_plan(one_contact, () => {
+    register_nodes(pause: 500ms)
+    Exec.register("router", Script { steps: answer("\{\"ack\":0}\ndebug") + answer(`{"ack":1}`) })
+    stdout = """
+      The rehearsal stopped at tick 0.
+        Node a printed `debug` after its acknowledgement.
+
+      No bundles were created.
+
+      """
+    expect run_command("plan") == CommandResult { exit_code: 1, stdout }
   })
 }
