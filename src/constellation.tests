@@ -428,12 +428,17 @@ fn rehearse_with_misdeeds(seed: u64, tick: u8, misdeeds: [Misdeed?], play: fn() 
     play()
   })
 
-  if misdeeds.all(misdeed => misdeed is none) { return expect_finished(outcome) }
-
+  // A node may talk on after the last tick.
   now = Nodes.bad_tick
+  wrongs = misdeeds.map(misdeed => {
+    if misdeed == :talks_on and now == Nodes.last_tick() { none } else { misdeed }
+  })
+
+  if wrongs.all(misdeed => misdeed is none) { return expect_finished(outcome) }
+
   var expected: List<Text> = ["The rehearsal stopped at tick {now}."]
   for at, name in names {
-    misdeed = misdeeds[at] else continue
+    misdeed = wrongs[at] else continue
     expected += complaints(name, misdeed, is_first: not misdeeds[..at].has(:reuses_an_id))
   }
 
@@ -459,6 +464,14 @@ test "wrongdoing is reported alike in whatever order the processes run" (
   misdeeds: [Misdeed?; 3],
 ) {
   rehearse_with_misdeeds(seed, tick, misdeeds, () => simulate(only: [], () => run_command("plan")))
+}
+
+test "nodes may talk on after the last tick, in whatever order the processes run" (seed: u64) {
+  Nodes.misdeeds = [:talks_on, none, :talks_on]
+  expect_finished(rehearse(seed, () => {
+    Nodes.bad_tick = Nodes.last_tick()
+    simulate(only: [], () => run_command("plan"))
+  }))
 }
 
 // Holds up the whole machine for `length`, once the rehearsal has run for `after`.

@@ -238,3 +238,69 @@ test "a line after the acknowledgement of an earlier tick is a fault" {
     expect run_command("plan") == CommandResult { exit_code: 1, stdout }
   })
 }
+
+// Something that a node prints once it has answered the last tick.
+type Remark = line(Text) | unended(Text) | second_ack | long_line | long_unended
+
+fn Remark.printed(self) -> Text {
+  match self {
+    :line(text) => "{text}\n"
+    :unended(text) => text
+    :second_ack => `{"ack":1,"create":[{"id":"y","destination":"b"}],"drop":[{"id":"z"}]}` + "\n"
+    :long_line => "y".repeat(101) + "\n"
+    :long_unended => "y".repeat(101)
+  }
+}
+
+// How a node answers the last tick, and whether that lets the rehearsal finish.
+table LastAnswer | line: Str                       | is_right: Bool {
+  plain          | `{"ack":1}`                     | true
+  creates        | `{"ack":1,"create":[{"id":"NAME","destination":"b"}]}` | true
+  refused        | `{"ack":1,"drop":[{"id":"z"}]}` | false
+  wrong_tick     | `{"ack":0}`                     | false
+  stray_first    | "hello\n\{\"ack\":1}"           | false
+  missing        | ""                              | false
+}
+
+type PieceSize = Int where 1 <= it <= 200
+
+data Closing { answer: LastAnswer, remarks: [Remark?; 3], piece_size: PieceSize, code: u8 }
+
+// The node begins its answer to the last tick after `pause`, and prints it all in pieces.
+fn Closing.script(self, name: Str, pause: Duration) -> Script {
+  var steps = answer(`{"ack":0}`) + [:read_until("\n"), :sleep(pause)]
+  if @answer != :missing {
+    remarks = @remarks.filter_map(remark => remark?.printed())
+    var rest = @answer.line.replace("NAME", name) + "\n" + remarks.join("")
+    while not rest.is_empty() {
+      piece: Text = rest.first_bytes(@piece_size + 3)  // There's always room for a character.
+      steps += [:stdout(piece), :sleep(1ms)]
+      rest = rest[piece.size..]
+    }
+  }
+
+  Script { steps: steps + [:read_to_end], code: Int(@code) }
+}
+
+fn rehearse_closings(closings: [Closing], pauses: (Duration, Duration)) -> CommandResult {
+  Exec.register("router", closings[0].script("a", pauses.0))
+  Exec.register("other router", closings[1].script("b", pauses.1))
+  run_command("plan --max-answer 100")
+}
+
+test "nothing after a last answer changes the report or the exit code, whoever is first" (
+  closings: [Closing; 2],
+) {
+  with_plan(one_contact, () => {
+    without_remarks = closings.map(closing => Closing { ..closing, remarks: [none, none, none] })
+    expected = rehearse_closings(without_remarks, (0s, 0s))
+    expect expected.exit_code == if closings.all(each => each.answer.is_right) { 0 } else { 1 }
+    for at, name in ["a", "b"] {
+      expect expected.stdout.contains("  Node {name} ") == not closings[at].answer.is_right
+    }
+
+    for pauses in [(1s, 2s), (2s, 1s), (0s, 0s)] {
+      expect rehearse_closings(closings, pauses) == expected
+    }
+  })
+}

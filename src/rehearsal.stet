@@ -136,6 +136,18 @@ fn play(plan: Plan, edit fleet: Fleet, deadline: Duration) -> Outcome {
     result.network.now == plan.last_tick() and is_acknowledged_by(plan.nodes.size, plan.last_tick())
   }
 
+  // Once a node has acknowledged the last tick, only its requests can be held against it.
+  claim every Fleet.collect(_, _, _) returned round {
+    round.tick != plan.last_tick()
+      or every answer in round.answers { answer.ack is none or answer.problem is none }
+  }
+
+  // If every node acknowledges the last tick, the rehearsal finishes unless a request is refused.
+  claim if is_acknowledged_by(plan.nodes.size, plan.last_tick()) {
+    result.ending is not :interrupted
+      and every fault in result.ending.faults() { fault is :bad_request(_, _) }
+  }
+
   // A node whose answer was late or wrong stops the rehearsal, and is named.
   claim every Fleet.collect(_, _, _) returned round {
     every node, answer in round.answers {
