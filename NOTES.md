@@ -7,7 +7,6 @@
 - **May a node copy a bundle, as epidemic routing does?** A bundle is in one place at a time here, so that it has one fate. A node that wants a copy creates a bundle with a new id.
 - **How long may an answer be?** The spec gives no limit, but without one a node that never ends its line uses up the memory, and there's no report. So it's 64 MB, which is about 800,000 bundles created and sent in one tick, and `--max-answer` changes it.
 - **Is a bundle delivered if its destination fails in the tick it arrives?** It counts as delivered, or as held by a relay, once it's in that node's message, even if the node never reads or acknowledges that. So a bundle can be "delivered at 1" to a node that exited at tick 0, in a report that also names that node. The alternative is to report it as dropped.
-- **Should a line that's printed after the last acknowledgement fail the rehearsal?** It does if another node is still working on the last tick, and is otherwise ignored, so that a node may print a summary as it exits. The same nodes can therefore give exit code 0 or 1. The alternative is to count every such line as a fault.
 - **Should what a node started get time to finish when the node exits?** It's killed at once, so a logger such as `2> >(tee log)` can lose its last lines. The alternative is a grace period, which would delay noticing that a node has crashed.
 
 ## Rules that must always hold
@@ -17,6 +16,8 @@
 4. Every bundle ends as delivered, held by a node, or reported as dropped. None vanishes, and none is in two places.
 5. A node that misses an acknowledgement deadline stops the rehearsal, and the report names it.
 6. Nodes that give the same answers, one to each tick, get the same report, whichever of them answers first.
+7. Nothing that a node prints after its own acknowledgement of the last tick changes the report or the exit code, whichever node answers first. It doesn't pile up in memory, or get another node blamed.
+8. A node that prints a stray line before that acknowledgement, or gives none, stops the rehearsal and is named.
 
 ## Other rules
 - A tick's answers are carried out in the plan's order of nodes. Within an answer, creates come first, then sends, then drops. Bundles that reach a node at one tick are listed in the order they were sent.
@@ -30,6 +31,6 @@
 - When a node does wrong, the others still have until the deadline, and the report names every node that did wrong in that tick.
 - In the tick that stops a rehearsal, each acknowledgement is still carried out, apart from the parts that are refused. A line that's late, too long, malformed, for another tick or extra isn't carried out, so it creates no bundles.
 - An unknown field makes an acknowledgement malformed.
-- A node that exits after acknowledging a tick is blamed at the next one. An extra line is blamed at the tick in which it's read.
-- After the last tick, nodes have the deadline's time to exit, and what they print is ignored. One that fails or has to be stopped then is noted in the report, and the exit code is still 0.
+- A node that exits after acknowledging a tick is blamed at the next one. A line after the acknowledgement of any tick but the last is blamed at the tick in which it's read.
+- Once every node has acknowledged the last tick, they have the deadline's time to exit, even if they're still printing. One that fails after its last acknowledgement, or has to be stopped, is noted in the report, and the exit code is still 0.
 - Stopping a node sends SIGTERM to it and what it started, and SIGKILL a second later. A node that has left its input pipe full gets SIGKILL at once, so that it can't act on part of a message.

@@ -57,8 +57,9 @@ pub fn Fleet.tell(edit self, node: Int, message: TickMessage) {
 // Waits until each node has answered `tick`, has ended or has missed the deadline. One bad answer
 // doesn't end the wait, so the round doesn't depend on who answers first. If the task is canceled,
 // the round may still be waiting.
-pub fn Fleet.collect(edit self, tick: Tick, deadline: Duration) -> Round {
+pub fn Fleet.collect(edit self, tick: Tick, deadline: Duration, is_last: Bool) -> Round {
   claim result.tick == tick and result.answers.size == @size() and @size() == (old self).size()
+  claim result.is_last == is_last
 
   // Unless the task is canceled, a node that hasn't acknowledged has a problem on record.
   claim was_canceled()
@@ -71,7 +72,7 @@ pub fn Fleet.collect(edit self, tick: Tick, deadline: Duration) -> Round {
     }
   }
 
-  var round = Round.new(tick, @members.size)
+  var round = Round.new(tick, @members.size, is_last)
   for node, member in @members {
     if member.exit is some(status) { round.give_up_on(node, :ended(status)) }
   }
@@ -102,7 +103,10 @@ fn Fleet.handle(edit self, take event: children.Event<Int>, edit round: Round) {
       var unread = chunk
       edit output = @members[node].output
       {
-        while output.next_from_buffer(edit unread, false) { round.hear(node, output.line()) }
+        // What's ignored isn't split into lines, so none of it is kept, and it can't be too long.
+        while not round.is_done_with(node) and output.next_from_buffer(edit unread, false) {
+          round.hear(node, output.line())
+        }
       } catch _ {
         round.cut_off(node, @max_line_bytes)
       }

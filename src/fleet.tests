@@ -23,7 +23,7 @@ fn fleet_of(scripts: [Script]) -> Fleet {
 // Plays one tick with a deadline of 10 s, and returns each node's problem.
 fn Fleet.play(edit self, tick: Tick) -> List<Problem?> {
   for node in 0..@members.size { @tell(node, TickMessage { tick, node: "n{node}" }) }
-  round = @collect(tick, 10s)
+  round = @collect(tick, 10s, is_last: false)
   expect not round.is_waiting()
   round.answers.map(answer => answer.problem)
 }
@@ -99,7 +99,7 @@ test "a line is refused just when it's too long, ended or not, however it's spli
   // The silent node keeps the round open until the others have printed everything.
   var fleet = fleet_of(outputs.map(output => output.script()) + [Script { steps: [:read_to_end] }])
   for node in 0..2 { fleet.tell(node, TickMessage { tick: 0, node: "n{node}" }) }
-  round = fleet.collect(0, 10s)
+  round = fleet.collect(0, 10s, is_last: false)
 
   for node, output in outputs {
     fits = output.first_line().size <= max_line_bytes

@@ -41,7 +41,7 @@ pub fn run(plan: Plan, deadline: Duration, max_line_bytes: Size) -> Outcome {
 }
 
 spec fn is_acknowledged_by(node_count: Int, tick: Int) -> Bool {
-  any Fleet.collect(_, _, _) returned round {
+  any Fleet.collect(_, _, _, _) returned round {
     round.answers.size == node_count
       and every answer in round.answers { answer.ack is some(ack) and ack.tick == tick }
   }
@@ -78,7 +78,7 @@ spec fn was_handed_over(parcel: Parcel, tick: Int) -> Bool {
 
 // Whether each send that's due at `now` has been handed over in a message for that tick.
 spec fn sends_were_handed_over(plan: Plan, now: Int) -> Bool {
-  every Fleet.collect(_, _, _) returned round {
+  every Fleet.collect(_, _, _, _) returned round {
     every node, answer in round.answers {
       if answer.ack is some(ack) and plan.nodes.get(node) is some(sender) {
         every send in ack.send {
@@ -111,7 +111,7 @@ fn play(plan: Plan, edit fleet: Fleet, deadline: Duration) -> Outcome {
   claim result.network.plan == plan
 
   // Every node is told of every tick, once, before its answer is awaited.
-  claim before Fleet.collect(_, tick, _) {
+  claim before Fleet.collect(_, tick, _, _) {
     tick == Fleet.collect.calls.size and every node in 0..plan.nodes.size { is_told(node, tick) }
   }
 
@@ -137,7 +137,7 @@ fn play(plan: Plan, edit fleet: Fleet, deadline: Duration) -> Outcome {
   }
 
   // Once a node has acknowledged the last tick, only its requests can be held against it.
-  claim every Fleet.collect(_, _, _) returned round {
+  claim every Fleet.collect(_, _, _, _) returned round {
     round.tick != plan.last_tick()
       or every answer in round.answers { answer.ack is none or answer.problem is none }
   }
@@ -148,8 +148,13 @@ fn play(plan: Plan, edit fleet: Fleet, deadline: Duration) -> Outcome {
       and every fault in result.ending.faults() { fault is :bad_request(_, _) }
   }
 
+  // At no earlier tick is what follows an acknowledgement ignored.
+  claim every Fleet.collect(_, _, _, _) returned round {
+    round.is_last == (round.tick == plan.last_tick())
+  }
+
   // A node whose answer was late or wrong stops the rehearsal, and is named.
-  claim every Fleet.collect(_, _, _) returned round {
+  claim every Fleet.collect(_, _, _, _) returned round {
     every node, answer in round.answers {
       if answer.problem is some(problem) {
         result.ending is :stopped(faults)
@@ -160,13 +165,13 @@ fn play(plan: Plan, edit fleet: Fleet, deadline: Duration) -> Outcome {
 
   // However the rehearsal ends, each request that any node made at any tick is in the final
   // records, unless it stopped the rehearsal and is listed. So no bundle vanishes.
-  claim every Fleet.collect(_, _, _) returned round {
+  claim every Fleet.collect(_, _, _, _) returned round {
     accounts_for(round, result.network, result.ending.faults())
   }
 
   // What a node sends is in its neighbor's message exactly the link's delay later, or back in its
   // own at the next tick if the link was closed, unless the clock stops first.
-  claim before Fleet.collect(_, tick, _) { sends_were_handed_over(plan, tick) }
+  claim before Fleet.collect(_, tick, _, _) { sends_were_handed_over(plan, tick) }
 
   // A refused request stops the rehearsal, and its node is named.
   claim every Ack.apply(_, node, _) returned refusals {
@@ -186,10 +191,10 @@ fn play(plan: Plan, edit fleet: Fleet, deadline: Duration) -> Outcome {
   var network = Network.new(plan), due = List<Parcel>()
   loop {
     invariant network.now == 0 or is_acknowledged_by(plan.nodes.size, network.now - 1)
-    invariant every Fleet.collect(_, _, _) returned round { round.is_acknowledged() }
-    invariant every Fleet.collect(_, _, _) returned round { accounts_for(round, network, []) }
+    invariant every Fleet.collect(_, _, _, _) returned round { round.is_acknowledged() }
+    invariant every Fleet.collect(_, _, _, _) returned round { accounts_for(round, network, []) }
     invariant every Ack.apply(_, _, _) returned refusals { refusals.is_empty() }
-    invariant every Fleet.collect(_, _, _) returned round {
+    invariant every Fleet.collect(_, _, _, _) returned round {
       has_due_sends(round, plan, network.now, due)
     }
 
@@ -210,13 +215,14 @@ fn play(plan: Plan, edit fleet: Fleet, deadline: Duration) -> Outcome {
     }
 
     prove every parcel in parcels { was_handed_over(parcel, network.now) }
-    round = fleet.collect(network.now, deadline)
+    is_last = network.now == last_tick
+    round = fleet.collect(network.now, deadline, is_last)
     spec before = network
     faults = carry_out(round, edit network)
     proof rounds_stay_accounted_for(before, network, faults)
     if not faults.is_empty() { return Outcome { ending: :stopped(faults), network } }
     if not round.is_acknowledged() { return Outcome { ending: :interrupted, network } }
-    if network.now == last_tick {
+    if is_last {
       return Outcome { ending: :finished(bad_exits(plan.nodes, fleet.finish(deadline))), network }
     }
 

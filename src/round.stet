@@ -12,14 +12,23 @@ pub type Problem =
   | extra_line(Text)
   | long_line(max_bytes: Size)
 
-// A node has both if it went on talking after its acknowledgement.
+// A node has both if it went on talking after acknowledging a tick other than the last.
 pub data Answer { ack: Ack? = none, problem: Problem? = none }
 
 pub fn Answer.is_awaited(self) -> Bool { @ack is none and @problem is none }
 
-pub type Round { pub readonly tick: Tick, pub readonly answers: List<Answer> }
+pub type Round {
+  pub readonly tick: Tick,
+  pub readonly is_last: Bool,
+  pub readonly answers: List<Answer>,
+}
   claim every answer in @answers {
     if answer.ack is some(ack) { ack.tick == @tick }
+  }
+
+  // Nothing is held against a node that has acknowledged the last tick.
+  claim if @is_last {
+    every answer in @answers { answer.ack is none or answer.problem is none }
   }
 
   // An acknowledgement or a problem that's recorded is never lost or replaced.
@@ -30,14 +39,19 @@ pub type Round { pub readonly tick: Tick, pub readonly answers: List<Answer> }
     }
   }
 
-pub fn Round.new(tick: Tick, node_count: Size) -> Round {
+pub fn Round.new(tick: Tick, node_count: Size, is_last: Bool) -> Round {
   claim result.answers.size == node_count and result.answers.all(answer => answer == Answer {})
 
-  Round { tick, answers: List.filled(node_count, Answer {}) }
+  Round { tick, is_last, answers: List.filled(node_count, Answer {}) }
 }
+
+// Once a node has acknowledged the last tick, whatever it prints is ignored.
+pub fn Round.is_done_with(self, node: Int) -> Bool { @is_last and @answers[node].ack is not none }
 
 // Takes a line that the node printed. Only a node's first problem is kept.
 pub fn Round.hear(edit self, node: Int, line: [u8]) {
+  proved require not @is_done_with(node)
+
   // No node can answer for another, or affect what another's line means. So the order in which
   // different nodes are heard doesn't matter.
   claim every other, answer in old @answers { other == node or @answers[other] == answer }
@@ -80,6 +94,7 @@ fn answered(answer: Answer, tick: Tick, line: [u8]) -> Answer {
 
 // Takes the place of `hear` for a line that's too long to keep.
 pub fn Round.cut_off(edit self, node: Int, max_bytes: Size) {
+  proved require not @is_done_with(node)
   claim every other, answer in old @answers { other == node or @answers[other] == answer }
   claim @answers[node].ack == (old @answers)[node].ack and @answers[node].problem is not none
 

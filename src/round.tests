@@ -1,7 +1,7 @@
 fn Round.problems(self) -> List<Problem?> { @answers.map(answer => answer.problem) }
 
 test "a tick is acknowledged only once every node has answered" {
-  var round = Round.new(4, 3)
+  var round = Round.new(4, 3, is_last: false)
   for node in [2, 0, 1] {
     expect round.is_waiting() and not round.is_acknowledged()
     round.hear(node, `{"ack":4}`)
@@ -11,7 +11,7 @@ test "a tick is acknowledged only once every node has answered" {
 }
 
 test "the deadline counts against the nodes that haven't answered, and no others" {
-  var round = Round.new(4, 4)
+  var round = Round.new(4, 4, is_last: false)
   round.hear(1, `{"ack":4}`)
   round.give_up_on(2, :ended(:exited(3)))
   round.expire()
@@ -20,7 +20,7 @@ test "the deadline counts against the nodes that haven't answered, and no others
 }
 
 test "acknowledging another tick doesn't count, and can't be put right" {
-  var round = Round.new(4, 1)
+  var round = Round.new(4, 1, is_last: false)
   tick = each(3, 5)
   round.hear(0, "\{\"ack\":{tick}}")
   round.hear(0, `{"ack":4}`)
@@ -28,7 +28,7 @@ test "acknowledging another tick doesn't count, and can't be put right" {
 }
 
 test "a node can't acknowledge twice, in place of one that's silent" {
-  var round = Round.new(4, 2)
+  var round = Round.new(4, 2, is_last: false)
   round.hear(0, `{"ack":4}`)
   round.hear(0, `{"ack":4}`)
   expect round.problems() == [:extra_line(`{"ack":4}`), none]
@@ -36,7 +36,7 @@ test "a node can't acknowledge twice, in place of one that's silent" {
 }
 
 test "a line that isn't an acknowledgement is kept for the report" {
-  var round = Round.new(0, 1)
+  var round = Round.new(0, 1, is_last: false)
   round.hear(0, "starting up")
   expect round.answers[0].problem is some(:unreadable("starting up", _))
 }
