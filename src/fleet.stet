@@ -14,7 +14,13 @@ pub const grace = 1s
 
 type Member { output: LineReader, exit: ExitStatus? = none }
 
-pub type Fleet { processes: Children<Int>, members: List<Member>, max_line_bytes: Size }
+pub type Fleet {
+  processes: Children<Int>,
+  members: List<Member>,
+  max_line_bytes: Size,
+  // Nodes whose output is ignored, and is waiting its turn to be read.
+  paused: Deque<Int> = Deque(),
+}
 
 // A node that can't be started shows up in the first round, as one that has ended.
 pub fn Fleet.start(nodes: [Node], max_line_bytes: Size) -> Fleet {
@@ -81,11 +87,19 @@ pub fn Fleet.collect(edit self, tick: Tick, deadline: Duration, is_last: Bool) -
   while round.is_waiting() and not is_canceled() {
     // The pipes are read once more after time is up, so an answer that's waiting there counts.
     countdown.advance_to(Clock.monotonic())
-    tasks.limit_waits(countdown.next_wait(), () => @processes.wait())
-    while @processes.next() is some(event) { @handle(event, edit round) }
+    @listen(if @paused.is_empty() { countdown.next_wait() } else { 0s }, edit round)
+
+    // Ignored output is still read, so that its node can carry on. But it's read from one node at a
+    // time, with a look at the answers in between, or a flood of it would make those late.
+    if @paused.pop_front() is some(node) {
+      @processes.pause(node, :output, false)
+      @listen(0s, edit round)
+    }
+
     if countdown.is_over() { round.expire() }
   }
 
+  while @paused.pop_front() is some(node) { @processes.pause(node, :output, false) }
   round
 }
 
@@ -94,16 +108,26 @@ fn is_canceled() -> Bool { tasks.is_canceled() }
 
 pub spec fn was_canceled() -> Bool { is_canceled returned true }
 
+// Waits up to `time` for news of the nodes, and records it in the round.
+fn Fleet.listen(edit self, time: Duration, edit round: Round) {
+  tasks.limit_waits(time, () => @processes.wait())
+  while @processes.next() is some(event) { @handle(event, edit round) }
+}
+
 fn Fleet.handle(edit self, take event: children.Event<Int>, edit round: Round) {
   // A line counts for the node that printed it.
   claim before Round.hear(_, speaker, _) { event is :output(node, _) and speaker == node }
 
   match take event {
+    :output(node, _) if round.is_done_with(node) => {
+      @processes.pause(node, :output, true)
+      @paused.push_back(node)
+    }
     :output(node, chunk) => {
       var unread = chunk
       edit output = @members[node].output
       {
-        // What's ignored isn't split into lines, so none of it is kept, and it can't be too long.
+        // The rest of a chunk is ignored too, once it has given the last acknowledgement.
         while not round.is_done_with(node) and output.next_from_buffer(edit unread, false) {
           round.hear(node, output.line())
         }

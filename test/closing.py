@@ -54,3 +54,15 @@ rehearse([endless, node(before="sleep 0.5")],
          FINISHED + "  After that, node n0 didn't exit in time, and was stopped.\n", "--deadline", "4s")
 rehearse([endless, node(before="sleep 100")],
          "The rehearsal stopped at tick 5.\n  Node n1 missed the acknowledgement deadline.\n", "--deadline", "4s")
+
+# However many nodes keep printing, another's long answer is read in time. They can then finish what
+# they're printing, and exit.
+with open("long_answer.py", "w") as file:
+    file.write("""
+for tick in range(6):
+    input()
+    print('{"ack":%d%s}' % (tick, " " * (300_000_000 if tick == 5 else 0)), flush=True)
+""")
+
+crowd = [node(after="yes & read -r message; kill $!; echo goodbye")] * 200
+rehearse(crowd + ["python3 long_answer.py"], FINISHED, "--deadline", "15s", "--max-answer", "1000000000")
