@@ -1,14 +1,5 @@
 # Notes
 
-## Open questions about the spec
-- **What becomes of a bundle that's still on a link at the end?** The spec's three fates have no place for one. The clock therefore runs on until a bundle sent at the last moment of any contact could arrive. If the rehearsal stops early, a bundle on a link is reported as dropped.
-- **May a link's delay be 0?** A node hears from the harness once in each tick, so it couldn't get a bundle in the tick it was sent. A plan with a delay of 0 is refused.
-- **Who makes the bundles?** The spec's plan lists only contacts, so the nodes do.
-- **May a node copy a bundle, as epidemic routing does?** A bundle is in one place at a time here, so that it has one fate. A node that wants a copy creates a bundle with a new id.
-- **How long may an answer be?** The spec gives no limit, but without one a node that never ends its line uses up the memory, and there's no report. So it's 64 MB, which is about 800,000 bundles created and sent in one tick, and `--max-answer` changes it.
-- **Is a bundle delivered if its destination fails in the tick it arrives?** It counts as delivered, or as held by a relay, once it's in that node's message, even if the node never reads or acknowledges that. So a bundle can be "delivered at 1" to a node that exited at tick 0, in a report that also names that node. The alternative is to report it as dropped.
-- **Should what a node started get time to finish when the node exits?** It's killed at once, so a logger such as `2> >(tee log)` can lose its last lines. The alternative is a grace period, which would delay noticing that a node has crashed.
-
 ## Rules that must always hold
 1. No node is told about tick t+1 until every node has acknowledged tick t.
 2. A bundle only crosses a contact that was open at the tick it was sent. If the link is closed, the sender gets it back.
@@ -20,6 +11,12 @@
 8. A node that prints a stray line before that acknowledgement, or gives none, stops the rehearsal and is named.
 
 ## Other rules
+- The clock runs on until a bundle sent at the last moment of any contact could arrive. If the rehearsal stops early, a bundle on a link is reported as dropped.
+- A plan with a delay of 0 is refused.
+- The nodes make the bundles, and the plan makes none.
+- A bundle is never in two places, so a node that wants a copy creates a bundle with a new id.
+- An answer may be 64,000,000 bytes long, unless `--max-answer` says otherwise.
+- A bundle has arrived once it's in a node's message, even if that node has exited or fails in that tick. It's then delivered, or held by that node if it's a relay.
 - A tick's answers are carried out in the plan's order of nodes. Within an answer, creates come first, then sends, then drops. Bundles that reach a node at one tick are listed in the order they were sent.
 - A node's links are listed in the plan's order of contacts.
 - A bundle that's on a link still arrives if the contact closes meanwhile. Links have no limit on capacity.
@@ -33,4 +30,5 @@
 - An unknown field makes an acknowledgement malformed.
 - A node that exits after acknowledging a tick is blamed at the next one. A line after the acknowledgement of any tick but the last is blamed at the tick in which it's read.
 - Once every node has acknowledged the last tick, they have the deadline's time to exit, even if they're still printing. One that fails after its last acknowledgement, or has to be stopped, is noted in the report, and the exit code is still 0.
+- What a node started is killed as soon as the node exits.
 - Stopping a node sends SIGTERM to it and what it started, and SIGKILL a second later. A node that has left its input pipe full gets SIGKILL at once, so that it can't act on part of a message.

@@ -45,9 +45,15 @@ It answers with one line on standard output, and flushes it. Only `ack` is requi
 - `send` hands over a bundle that the node holds, with any text as its `payload`. It's in the neighbor's `arrived` the link's delay later. If the link is closed, the same entry is in the sender's `returned` at the next tick, and the sender can't send or drop it before then.
 - `drop` gives up a bundle that the node holds, with an optional `reason`.
 
-A bundle is delivered when it arrives at its destination, and goes no further. A node should exit when its input ends. Whatever it prints after its own acknowledgement of the last tick, such as a summary, is ignored, however long it is and even if other nodes are still working. It can log to standard error, which is the harness's own.
+A bundle is delivered when it arrives at its destination, and goes no further. It has arrived once it's in a node's message, even if that node has exited or fails in that tick.
+
+A node should exit when its input ends. Whatever it prints after its own acknowledgement of the last tick, such as a summary, is ignored, however long it is and even if other nodes are still working. If it then fails, or hasn't exited within the deadline's time of the last tick's end, the report notes that under "After that", and the exit code is still 0.
 
 Up to that acknowledgement, the rehearsal stops, and the report names the node, if it misses the deadline, exits early, prints anything else on standard output, reuses an id, or sends or drops a bundle that it doesn't hold. It also stops if a line, with its newline, is longer than `--max-answer BYTES`, which is 64,000,000 by default. The harness may hold that much for each node, so lower it for a constellation of hundreds.
+
+A node can log to standard error, which is the harness's own. **What a node started is killed as soon as the node exits,** so a logger such as `2> >(tee log)` can lose a crashing node's last lines. Write the log straight to a file instead:
+
+    node sat sh -c 'exec python3 examples/router.py 2> sat.log'
 
 [examples/router.py](examples/router.py) is a whole node.
 
