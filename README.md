@@ -66,13 +66,15 @@ Proved, for every plan and whatever the nodes answer:
 - **Requests.** Each create, send and drop in an acknowledgement is carried out, in the plan's order of nodes, or else stops the rehearsal and is listed as that node's fault. One is refused just when the id is taken, or the node doesn't have the bundle. Nothing else creates, sends or drops one.
 - **No bundle vanishes.** However the rehearsal ends, each bundle that was created is in the final records. Its route is unbroken, a delivery or a drop is final, and none is still on a link at the last tick.
 - **Faults.** Unless the harness is interrupted, a node that doesn't acknowledge a tick stops the rehearsal and is listed among its faults. So does one whose answer is wrong. Only a node with a fault on record is listed, and nothing else ends a rehearsal early.
+- **The last tick.** Once a node has acknowledged it, that acknowledgement is never replaced, and nothing but a refused request in it can be listed as the node's fault. If every node acknowledges it and no request is refused, the rehearsal finishes.
 - **The report.** Its table is made from one row for each bundle, with that bundle's id and fate, and the totals count each bundle under just one fate. The command prints that report or else exits with 3, and exits with 0 after a rehearsal only if it finished.
 
 The proofs stop at the pipes. A node counts as told once its line is queued for it, and as having acknowledged once a line from it has been parsed. They don't rule out a panic, running out of memory, or a wait that never ends. These are only tested:
 - That the plan is read as it was written, and the JSON in both directions.
 - The pipes, the limit on a line's length, starting and stopping the processes, noticing that one has exited, and signals.
 - That the deadline is neither early nor late, and that suspending the harness doesn't get a node blamed. It's only proved that nobody is called late before two readings of the clock are that far apart.
+- That what's ignored after a last acknowledgement isn't kept in memory, doesn't keep another node's answer from being read in time, and leaves the whole report as it was.
 - The report's words and layout, including how each fate and total is written, the lines that name the faulty nodes, and its routes and times.
-- That the whole report is the same whichever node answers first. It's only proved that one node's line can't affect another's answer, and that answers are carried out in the plan's order. If a node prints an extra line, the report can depend on when that's read.
+- That the whole report is the same whichever node answers first. It's only proved that one node's line can't affect another's answer, and that answers are carried out in the plan's order. If a node prints an extra line before its last acknowledgement, the report can depend on when that's read.
 
 Simulated rehearsals run random plans with random routing, with processes that fail, with stalls, and with several nodes that do wrong at once. They check the tick order and count the bundles at every step from the nodes' side, and compare the report with one that's worked out from what the nodes said. The scripts in test/ run real processes.
