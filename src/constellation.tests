@@ -55,7 +55,7 @@ shared type RandomNodes {
   stolen: Map<Text, Text> = Map(),
 }
 
-data Created { destination: Text, tick: Int }
+data Created { destination: Text, tick: Int, size: Int? }
 
 with scenarios, Nodes = RandomNodes {}
 
@@ -77,6 +77,11 @@ fn RandomNodes.draw_plan(edit self, seed: u64) -> Text {
   })
 
   (nodes + contacts).join("")
+}
+
+// A size or a limit, which is sometimes left out.
+fn RandomNodes.draw_bytes(edit self, most: Int) -> Int? {
+  if @rng.below(3) == 0 { none } else { 1 + @rng.below(most) }
 }
 
 fn RandomNodes.delay(self, from: Str, to: Str, tick: Int) -> Int? {
@@ -112,10 +117,14 @@ RandomNodes is Nodes {
     if @rng.below(2) == 0 {
       id = "{node}{tick}"
       destination = names[@rng.below(3)]
-      @created[id] = Created { destination, tick }
+      size = @draw_bytes(3)
+      @created[id] = Created { destination, tick, size }
       @held.push((node, id))
       @requests.push(Request { node, tick, id, action: :create(destination) })
-      create.push(json.object().put("id", id).put("destination", destination).finish())
+      entry = json.object().put("id", id).put("destination", destination)
+      create.push(
+        if size is some(bytes) { entry.put("size", bytes).finish() } else { entry.finish() }
+      )
     }
 
     for (holder, id) in copy @held {
@@ -191,6 +200,7 @@ fn RandomNodes.read_message(edit self, node: Str, tick: Int, line: Str) fails js
     for bundle in message.at(list).items() {
       id = bundle.at("id").text()
       expect bundle.at("payload").text() == "of {id}"
+      expect bundle.at("size").opt_int() == if list == "arrived" { @created[id].size } else { none }
       if list == "arrived" and @created[id].destination == node {
         @settled.push(id)
       } else {

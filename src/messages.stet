@@ -18,7 +18,14 @@ spec fn links_of(node: Name, contacts: [Contact]) -> [Link] {
 spec fn arrival(parcel: Parcel, bundles: Map<Name, Bundle>) -> Arrival? {
   Parcel { id, from, payload, .. } = parcel
   bundle = try bundles.get(id)
-  Arrival { id, source: bundle.source, destination: bundle.destination, from, payload }
+  Arrival {
+    id,
+    source: bundle.source,
+    destination: bundle.destination,
+    from,
+    payload,
+    size: bundle.given_size,
+  }
 }
 
 spec fn arrivals(node: Name, parcels: [Parcel], bundles: Map<Name, Bundle>) -> [Arrival?] {
@@ -136,6 +143,7 @@ pub fn tick_messages(network: Network, take parcels: List<Parcel>) -> List<TickM
         destination: bundle.destination,
         from,
         payload,
+        size: bundle.given_size,
       })
     }
   }

@@ -1,5 +1,5 @@
 // The virtual clock, the links that are open, and where every bundle is.
-import ./plan { Contact, Name, Plan, Tick, has_node }
+import ./plan { ByteCount, Contact, Name, Plan, Tick, has_node }
 import ./timetable { Timetable }
 
 // One crossing of a link.
@@ -11,6 +11,7 @@ pub type Bundle {
   pub readonly source: Name,
   pub readonly destination: Name,
   pub readonly created: Tick,
+  pub readonly given_size: ByteCount? = none,  // Nodes are only told a size that the create gave.
   pub readonly hops: List<Hop> = [],
   pub readonly due: Tick,  // Until this tick, it's on a link or on its way back to its sender.
   pub readonly return_count: Int = 0,  // How often it was sent over a closed link.
@@ -30,6 +31,8 @@ pub type Bundle {
       i == @hops.size - 1 and @drop is none and hop.arrives == @due
     }
   }
+
+pub fn Bundle.size(self) -> ByteCount { @given_size else 1 }
 
 // These three say from the whole route what the code works out from its last hop. They don't call
 // Bundle's methods, so that they check them.
@@ -56,6 +59,7 @@ pub spec fn continues(before: Bundle, after: Bundle) -> Bool {
   after.source == before.source
     and after.destination == before.destination
     and after.created == before.created
+    and after.given_size == before.given_size
     and before.hops.is_prefix_of(after.hops)
     and (before.drop is none or after == before)
 }
@@ -145,8 +149,8 @@ pub type Network {
 
   claim every method { loses_nothing(old self, self) }
 
-// No bundle vanishes, changes where it's from or going, loses a hop or comes back from a drop. A
-// parcel stays as it is, and keeps its turn, until it's due.
+// No bundle vanishes, changes its size or where it's from or going, loses a hop or comes back from
+// a drop. A parcel stays as it is, and keeps its turn, until it's due.
 pub spec fn loses_nothing(before: Network, after: Network) -> Bool {
   after.plan == before.plan
     and after.now >= before.now
@@ -189,11 +193,17 @@ pub fn Network.advance(edit self) -> List<Parcel> {
   @parcels.swap_remove(@now) else []
 }
 
-pub fn Network.create(edit self, source: Name, id: Name, destination: Name) {
+pub fn Network.create(
+  edit self,
+  source: Name,
+  id: Name,
+  destination: Name,
+  size: ByteCount? = none,
+) {
   proved require has_node(@plan.nodes, source)
   claim fails == (old @bundles).has(id)
   claim if succeeds {
-    @bundles.get(id) == Bundle { source, destination, created: @now, due: @now }
+    @bundles.get(id) == Bundle { source, destination, created: @now, given_size: size, due: @now }
       and may_use(source, @bundles[id], @now)
   }
 
@@ -203,7 +213,7 @@ pub fn Network.create(edit self, source: Name, id: Name, destination: Name) {
   }
 
   if @bundles.has(id) { fail Refusal.id_taken }
-  @bundles[id] = Bundle { source, destination, created: @now, due: @now }
+  @bundles[id] = Bundle { source, destination, created: @now, given_size: size, due: @now }
 }
 
 // Puts the bundle on the link to `to`. If that's closed, `from` gets it back at the next tick.

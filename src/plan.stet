@@ -4,6 +4,9 @@ import shlex
 // A time on the virtual clock.
 pub type Tick = Int where it >= 0
 
+// A bundle's size, a link's rate or a node's storage.
+pub type ByteCount = Int where 1 <= it <= 1_000_000_000_000
+
 // A node's name or a bundle's id. Being one word, it can't be misread in a report.
 pub type Name = Text where is_word(it), "must be one word, with no spaces or control characters"
 

@@ -5,7 +5,7 @@ import json { Json }
 import ./network {
   Bundle, Network, Parcel, Refusal, are_due, due_at, ends_at, loses_nothing, may_use, recipient,
 }
-import ./plan { Contact, Name, Plan, Tick, can_talk, has_node }
+import ./plan { ByteCount, Contact, Name, Plan, Tick, can_talk, has_node }
 
 pub data TickMessage {
   tick: Tick,
@@ -16,16 +16,25 @@ pub data TickMessage {
 }
 
 pub data Link { to: Name, delay: Int }
-pub data Arrival { id: Name, source: Name, destination: Name, from: Name, payload: Text }
+
+pub data Arrival {
+  id: Name,
+  source: Name,
+  destination: Name,
+  from: Name,
+  payload: Text,
+  size: ByteCount? = none,
+}
 
 pub TickMessage is Json
 
 pub data Ack { tick: Tick, create: List<Create> = [], send: List<Send> = [], drop: List<Drop> = [] }
-pub data Create { id: Name, destination: Name }
+pub data Create { id: Name, destination: Name, size: ByteCount? = none }
 pub data Send { id: Name, to: Name, payload: Text = "" }
 pub data Drop { id: Name, reason: Text = "" }
 
 pub Ack is Json { tick as "ack" }
+pub Create is Json { null_is_none = false }
 
 pub fn TickMessage.line(self) -> Text { json.encode(self) + "\n" }
 

@@ -28,6 +28,38 @@ test "a bundle is handed to the neighbor, or back to its sender, with its payloa
   ]
 }
 
+test "an arrival has a size just when its create gave one, even a size of 1" {
+  var network = one_link()
+  create = `"create":[{"id":"x","destination":"c","size":1},{"id":"y","destination":"c"}]`
+  send = `"send":[{"id":"x","to":"b"},{"id":"y","to":"b"}]`
+  expect parse_ack("\{\"ack\":0,{create},{send}}").apply("a", edit network) == []
+
+  parcels = network.advance()
+  expect lines(network, parcels).lines()[1]
+    == `{"tick":1,"node":"b","links":[],"arrived":[{"id":"x","source":"a","destination":"c","from":"a","payload":"","size":1},{"id":"y","source":"a","destination":"c","from":"a","payload":""}],"returned":[]}`
+}
+
+fn is_valid_size(size: Str) -> Bool {
+  line = `{"ack":0,"create":[{"id":"x","destination":"b","size":SIZE}]}`.replace("SIZE", size)
+  _ = parse_ack(line) catch _ { return false }
+  true
+}
+
+test is_valid_size {
+  "1"                    => true
+  "1000000000000"        => true
+  "0"                    => false
+  "-1"                   => false
+  "1000000000001"        => false
+  "18446744073709551617" => false
+  "1.5"                  => false
+  "600.0"                => false
+  "6e2"                  => false
+  `"600"`                => false
+  "null"                 => false
+  "true"                 => false
+}
+
 test "an acknowledgement needs only its tick" { expect parse_ack(`{"ack":7}`) == Ack { tick: 7 } }
 
 test "a line that isn't an acknowledgement is refused" {
@@ -40,6 +72,7 @@ test "a line that isn't an acknowledgement is refused" {
     `{"ack":0,"send":[{"id":"x","to":"b"}],"send":[]}`,
     `{"ack":0} {"ack":1}`,
     `{"ack":0,"send":[{"id":"x"}]}`,
+    `{"ack":0,"send":[{"id":"x","to":"b","size":1}]}`,
     `{"ack":0,"create":[{"id":"two words","destination":"b"}]}`,
   )
   expect parse_ack(line) fails json.Error { .. }

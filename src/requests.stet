@@ -10,6 +10,7 @@ pub spec fn Create.is_done(self, node: Name, tick: Int, network: Network) -> Boo
     and bundle.source == node
     and bundle.destination == @destination
     and bundle.created == tick
+    and bundle.given_size == @size
 }
 
 pub spec fn Send.is_done(self, node: Name, tick: Int, network: Network) -> Bool {
@@ -67,8 +68,8 @@ pub fn Ack.apply(self, node: Name, edit network: Network) -> List<Refused> {
   }
 
   // The network gets the requests and nothing else, in order: creates, then sends, then drops.
-  claim before Network.create(_, source, id, destination) {
-    source == node and @create.get(Network.create.calls.size) == Create { id, destination }
+  claim before Network.create(_, source, id, destination, size) {
+    source == node and @create.get(Network.create.calls.size) == Create { id, destination, size }
   }
 
   claim before Network.send(_, from, id, to, payload) {
@@ -98,12 +99,12 @@ pub fn Ack.apply(self, node: Name, edit network: Network) -> List<Refused> {
   }
 
   var refused = List<Refused>()
-  for at, Create { id, destination } in @create {
+  for at, Create { id, destination, size } in @create {
     invariant every create in @create[..at] {
       create.is_done(node, network.now, network) or refused.has(create.refused())
     }
 
-    network.create(node, id, destination) catch refusal {
+    network.create(node, id, destination, size) catch refusal {
       refused.push(Refused { id, verb: "create", refusal })
     }
   }
