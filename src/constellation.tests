@@ -10,15 +10,15 @@ import ./main
 
 const names: List<Text> = ["a", "b", "c"]
 
-data Window { ends: List<Text>, first: Int, last: Int, delay: Int }
+data Window { ends: List<Text>, first: Int, last: Int, delay: Int, rate: Int? }
 
 // A bundle that a node has sent, and the node that has to be handed it at tick `due`.
-data Promise { id: Text, node: Text, due: Int }
+data Promise { id: Text, node: Text, due: Int, is_full: Bool = false }
 
 // Something that a node asked for. The report is worked out from these alone.
 data Request { node: Text, tick: Int, id: Text, action: Action }
 
-type Action = create(destination: Text) | send(to: Text) | drop
+type Action = create(destination: Text) | send(to: Text) | send_too_much(to: Text) | drop
 
 // What a node may be set to do wrong. After the first four, its answer isn't carried out.
 table Misdeed    | is_heard: Bool {
@@ -66,14 +66,18 @@ fn RandomNodes.draw_plan(edit self, seed: u64) -> Text {
     var first = @rng.below(3)
     for _ in 0..1 + @rng.below(2) {
       last = first + @rng.below(3)
-      @windows.push(Window { ends: [one, other], first, last, delay: 1 + @rng.below(3) })
+      delay = 1 + @rng.below(3)
+      rate = @draw_bytes(3)
+      @windows.push(Window { ends: [one, other], first, last, delay, rate })
       first = last + 1 + @rng.below(2)
     }
   }
 
   nodes = names.map(name => "node {name} {name}\n")
   contacts = @windows.map(window => {
-    "contact {window.ends.join(" ")} from {window.first} to {window.last} delay {window.delay}\n"
+    Window { ends, first, last, delay, .. } = window
+    rate = window.rate.map(bytes => " rate {bytes}") else ""
+    "contact {ends.join(" ")} from {first} to {last} delay {delay}{rate}\n"
   })
 
   (nodes + contacts).join("")
@@ -84,13 +88,23 @@ fn RandomNodes.draw_bytes(edit self, most: Int) -> Int? {
   if @rng.below(3) == 0 { none } else { 1 + @rng.below(most) }
 }
 
-fn RandomNodes.delay(self, from: Str, to: Str, tick: Int) -> Int? {
+fn RandomNodes.window(self, from: Str, to: Str, tick: Int) -> Window? {
   for window in @windows {
     joins = from != to and window.ends.has(from) and window.ends.has(to)
-    if joins and window.first <= tick <= window.last { return window.delay }
+    if joins and window.first <= tick <= window.last { return window }
   }
 
   none
+}
+
+fn RandomNodes.size(self, id: Str) -> Int { @created[id].size else 1 }
+
+// Whether the link is open, and the bundle is too large for what this tick's sends have left of it.
+fn RandomNodes.is_too_much(self, id: Str, from: Str, to: Str, tick: Int) -> Bool {
+  rate = @window(from, to, tick)?.rate else return false
+  ahead =
+    @requests.filter(each => each.node == from and each.tick == tick and each.action == :send(to))
+  ahead.sum(request => @size(request.id)) + @size(id) > rate
 }
 
 RandomNodes is Nodes {
@@ -138,10 +152,12 @@ RandomNodes is Nodes {
       }
 
       to = names[@rng.below(3)]
-      @requests.push(Request { node, tick, id, action: :send(to) })
-      @promises.push(match @delay(node, to, tick) {
-        some(delay) => Promise { id, node: to, due: tick + delay }
-        none => Promise { id, node, due: tick + 1 }
+      is_full = @is_too_much(id, node, to, tick)
+      action: Action = if is_full { :send_too_much(to) } else { :send(to) }
+      @requests.push(Request { node, tick, id, action })
+      @promises.push(match @window(node, to, tick) {
+        some(window) if not is_full => Promise { id, node: to, due: tick + window.delay }
+        else => Promise { id, node, due: tick + 1, is_full }
       })
 
       send.push(json.object().put("id", id).put("to", to).put("payload", "of {id}").finish())
@@ -188,19 +204,22 @@ fn written(node: Str, tick: Int) -> Written {
 
 fn RandomNodes.read_message(edit self, node: Str, tick: Int, line: Str) fails json.Error {
   message = json.parse(line)
-  var links = List<Text>()
+  var links = List<(Text, Int, Int?)>()
   for link in message.at("links").items() {
-    links.push("{link.at("to").text()} {link.at("delay").int()}")
+    links.push((link.at("to").text(), link.at("delay").int(), link.at("rate").opt_int()))
   }
 
-  expect links.sorted()
-    == names.filter_map(to => @delay(node, to, tick).map(delay => "{to} {delay}"))
+  expect links.sorted_by(link => link.0[..]) == names.filter_map(
+    to => @window(node, to, tick).map(window => (to, window.delay, window.rate))
+  )
 
   for list in ["arrived", "returned"] {
     for bundle in message.at(list).items() {
       id = bundle.at("id").text()
       expect bundle.at("payload").text() == "of {id}"
       expect bundle.at("size").opt_int() == if list == "arrived" { @created[id].size } else { none }
+      is_full = @promises.has(Promise { id, node, due: tick, is_full: true })
+      expect bundle.at("full").opt_bool() == if is_full { true } else { none }
       if list == "arrived" and @created[id].destination == node {
         @settled.push(id)
       } else {
@@ -234,8 +253,9 @@ fn RandomNodes.row(self, requests: [Request], now: Int) -> Row {
   for request in requests[1..] {
     Request { node, tick, .. } = request
     if request.action is :drop { fate = "dropped by {node} at {tick}" }
+    if request.action is :send_too_much(_) { returns += 1 }
     :send(to) = request.action else continue
-    delay = @delay(node, to, tick) else {
+    delay = @window(node, to, tick)?.delay else {
       returns += 1
       continue
     }

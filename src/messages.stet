@@ -1,10 +1,13 @@
 // What each node is told at a tick.
 part of protocol
 
-// Whether the message lists each link that's open for its node, with its delay, and no other.
+// Whether the message lists each link that's open for its node, with its delay and rate, and no
+// other.
 pub spec fn has_open_links(message: TickMessage, plan: Plan) -> Bool {
   every link: Link {
-    message.links.has(link) == (plan.delay(message.node, link.to, message.tick) == link.delay)
+    message.links.has(link)
+      == (plan.delay(message.node, link.to, message.tick) == link.delay
+        and plan.rate(message.node, link.to, message.tick) == link.rate)
   }
 }
 
@@ -12,6 +15,7 @@ spec fn links_of(node: Name, contacts: [Contact]) -> [Link] {
   contacts.filter(contact => contact.a == node or contact.b == node).map(contact => Link {
     to: if contact.a == node { contact.b } else { contact.a },
     delay: contact.delay,
+    rate: contact.rate,
   })
 }
 
@@ -34,10 +38,13 @@ spec fn arrivals(node: Name, parcels: [Parcel], bundles: Map<Name, Bundle>) -> [
     .map(parcel => arrival(parcel, bundles))
 }
 
-spec fn returns(node: Name, parcels: [Parcel]) -> [Send] {
-  parcels
-    .filter(parcel => parcel.is_returned and parcel.from == node)
-    .map(parcel => Send { id: parcel.id, to: parcel.to, payload: parcel.payload })
+spec fn returns(node: Name, parcels: [Parcel]) -> [Return] {
+  parcels.filter(parcel => parcel.is_returned and parcel.from == node).map(parcel => Return {
+    id: parcel.id,
+    to: parcel.to,
+    payload: parcel.payload,
+    is_full: parcel.is_full,
+  })
 }
 
 // How many times the message hands over the bundle.
@@ -53,9 +60,9 @@ spec fn times_due(id: Name, node: Name, network: Network) -> Int {
 
 // Whether the message is for the parcel's recipient, and has the parcel with its payload.
 pub spec fn hands_over(message: TickMessage, parcel: Parcel) -> Bool {
-  Parcel { id, from, to, payload, is_returned } = parcel
+  Parcel { id, from, to, payload, is_returned, is_full } = parcel
   if is_returned {
-    message.node == from and message.returned.has(Send { id, to, payload })
+    message.node == from and message.returned.has(Return { id, to, payload, is_full })
   } else {
     message.node == to and any each in message.arrived {
       each.id == id and each.from == from and each.payload == payload
@@ -104,8 +111,8 @@ pub fn tick_messages(network: Network, take parcels: List<Parcel>) -> List<TickM
         and message.links == links_of(node, network.open[..at])
     }
 
-    messages[contact.a].links.push(Link { to: contact.b, delay: contact.delay })
-    messages[contact.b].links.push(Link { to: contact.a, delay: contact.delay })
+    messages[contact.a].links.push(Link { to: contact.b, delay: contact.delay, rate: contact.rate })
+    messages[contact.b].links.push(Link { to: contact.a, delay: contact.delay, rate: contact.rate })
   }
 
   for at, parcel in take parcels {
@@ -132,9 +139,9 @@ pub fn tick_messages(network: Network, take parcels: List<Parcel>) -> List<TickM
       }
     }
 
-    Parcel { id, from, to, payload, is_returned } = take parcel
+    Parcel { id, from, to, payload, is_returned, is_full } = take parcel
     if is_returned {
-      messages[from].returned.push(Send { id, to, payload })
+      messages[from].returned.push(Return { id, to, payload, is_full })
     } else {
       bundle = network.bundles[id]
       messages[to].arrived.push(Arrival {

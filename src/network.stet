@@ -1,6 +1,7 @@
 // The virtual clock, the links that are open, and where every bundle is.
 import ./plan { ByteCount, Contact, Name, Plan, Tick, has_node }
 import ./timetable { Timetable }
+import ./traffic { Traffic }
 
 // One crossing of a link.
 pub data Hop { from: Name, to: Name, sent: Tick, arrives: Tick }
@@ -14,7 +15,7 @@ pub type Bundle {
   pub readonly given_size: ByteCount? = none,  // Nodes are only told a size that the create gave.
   pub readonly hops: List<Hop> = [],
   pub readonly due: Tick,  // Until this tick, it's on a link or on its way back to its sender.
-  pub readonly return_count: Int = 0,  // How often it was sent over a closed link.
+  pub readonly return_count: Int = 0,  // How often it was sent over a closed or full link.
   pub readonly drop: Drop? = none,
 }
   // It's never in two places: each hop leaves from where the one before arrived, and no earlier.
@@ -61,6 +62,8 @@ pub spec fn continues(before: Bundle, after: Bundle) -> Bool {
     and after.created == before.created
     and after.given_size == before.given_size
     and before.hops.is_prefix_of(after.hops)
+    and before.due <= after.due
+    and every at, hop in after.hops { at < before.hops.size or hop.sent >= before.due }
     and (before.drop is none or after == before)
 }
 
@@ -95,8 +98,15 @@ pub fn Bundle.is_in_hand(self, node: Name, now: Tick) -> Bool {
   @due <= now and @fate(now) == :held(node)
 }
 
-// A bundle as it was sent. It's handed to `to`, or back to `from` if the link was closed.
-pub data Parcel { id: Name, from: Name, to: Name, payload: Text, is_returned: Bool }
+// A bundle as it was sent. It's handed to `to`, or back to `from` if the link was closed or full.
+pub data Parcel {
+  id: Name,
+  from: Name,
+  to: Name,
+  payload: Text,
+  is_returned: Bool,
+  is_full: Bool = false,
+}
 
 pub spec fn recipient(parcel: Parcel) -> Name {
   if parcel.is_returned { parcel.from } else { parcel.to }
@@ -104,6 +114,22 @@ pub spec fn recipient(parcel: Parcel) -> Name {
 
 spec fn follows_plan(hop: Hop, plan: Plan) -> Bool {
   plan.delay(hop.from, hop.to, hop.sent) is some(delay) and hop.arrives == hop.sent + delay
+}
+
+// The bytes that were put on the link from one node to another at `tick`, going by the routes.
+pub spec fn carried(bundles: Map<Name, Bundle>, from: Name, to: Name, tick: Int) -> Int {
+  bundles.values().sum(bundle => bytes_sent(bundle, from, to, tick))
+}
+
+spec fn bytes_sent(bundle: Bundle, from: Name, to: Name, tick: Int) -> Int {
+  is_sent = any hop in bundle.hops { hop.from == from and hop.to == to and hop.sent == tick }
+  if is_sent { bundle.size() } else { 0 }
+}
+
+// Whether `size` more bytes would take the link over its rate at `tick`.
+pub spec fn lacks_room(network: Network, from: Name, to: Name, tick: Int, size: Int) -> Bool {
+  network.plan.rate(from, to, tick) is some(rate)
+    and carried(network.bundles, from, to, tick) + size > rate
 }
 
 pub spec fn due_at(parcels: Map<Tick, List<Parcel>>, tick: Tick) -> [Parcel] {
@@ -120,13 +146,24 @@ pub type Network {
   pub readonly bundles: Map<Name, Bundle>,  // In the order they were created. None is ever removed.
   pub readonly parcels: Map<Tick, List<Parcel>>,  // By the tick at which they're handed over.
   timetable: Timetable,
+  traffic: Traffic,
 }
   claim @timetable.contacts == @plan.contacts and @timetable.now == @now
   claim @open == @plan.contacts.filter(contact => contact.is_open(@now))
 
   // A bundle only crosses a contact that was open when it was sent, and takes that contact's delay.
   claim every _, bundle in @bundles {
-    every hop in bundle.hops { follows_plan(hop, @plan) }
+    every hop in bundle.hops { follows_plan(hop, @plan) and hop.sent <= @now }
+  }
+
+  // No link ever carries more than its rate.
+  claim every from: Name, to: Name, tick: Int {
+    if @plan.rate(from, to, tick) is some(rate) { carried(@bundles, from, to, tick) <= rate }
+  }
+
+  claim every from: Name, to: Name {
+    @plan.rate(from, to, @now) is none
+      or @traffic.used(from, to) == carried(@bundles, from, to, @now)
   }
 
   claim every _, bundle in @bundles { has_node(@plan.nodes, bundle.node()) }
@@ -160,6 +197,9 @@ pub spec fn loses_nothing(before: Network, after: Network) -> Bool {
     and every tick, due in before.parcels {
       tick <= after.now or due.is_prefix_of(due_at(after.parcels, tick))
     }
+    and every from: Name, to: Name, tick: Int {
+      carried(before.bundles, from, to, tick) <= carried(after.bundles, from, to, tick)
+    }
 }
 
 pub fn Network.new(take plan: Plan) -> Network {
@@ -167,7 +207,7 @@ pub fn Network.new(take plan: Plan) -> Network {
 
   timetable = Timetable.new(plan.contacts)
   open = timetable.open_contacts()
-  Network { plan, now: 0, open, bundles: Map(), parcels: Map(), timetable }
+  Network { plan, now: 0, open, bundles: Map(), parcels: Map(), timetable, traffic: Traffic.new() }
 }
 
 // Whether `parcels` has each bundle that's due now just once, for the right node, and no other.
@@ -187,6 +227,7 @@ pub fn Network.advance(edit self) -> List<Parcel> {
   claim @now == old @now + 1 and identical(@bundles, old @bundles)
   claim result == due_at(old @parcels, @now) and are_due(result, self)
 
+  @traffic.end_tick()
   @now += 1
   @timetable.advance()
   @open = @timetable.open_contacts()
@@ -216,7 +257,8 @@ pub fn Network.create(
   @bundles[id] = Bundle { source, destination, created: @now, given_size: size, due: @now }
 }
 
-// Puts the bundle on the link to `to`. If that's closed, `from` gets it back at the next tick.
+// Puts the bundle on the link to `to`. If that's closed or full, `from` gets it back at the next
+// tick.
 pub fn Network.send(edit self, from: Name, id: Name, to: Name, payload: Str) {
   claim succeeds == ((old @bundles).get(id) is some(bundle) and may_use(from, bundle, @now))
   claim if fails { identical(self, old self) }
@@ -224,12 +266,14 @@ pub fn Network.send(edit self, from: Name, id: Name, to: Name, payload: Str) {
     other == id or @bundles.get(other) == (old @bundles).get(other)
   }
 
-  // It crosses the link if any contact allows that, and otherwise comes back at the next tick.
+  // It crosses the link if any contact allows that and it fits the room that's left, and otherwise
+  // comes back at the next tick.
   claim if succeeds {
     before = (old @bundles)[id]
     after = @bundles[id]
-    delay = @plan.delay(from, to, @now)
-    parcel = Parcel { id, from, to, payload, is_returned: delay is none }
+    is_full = lacks_room(old self, from, to, @now, before.size())
+    delay = if is_full { none } else { @plan.delay(from, to, @now) }
+    parcel = Parcel { id, from, to, payload, is_returned: delay is none, is_full }
     after.due == @now + (delay else 1)
       and due_at(@parcels, after.due).last() == parcel
       and if delay is none {
@@ -244,7 +288,8 @@ pub fn Network.send(edit self, from: Name, id: Name, to: Name, payload: Str) {
   if not bundle.is_in_hand(from, @now) { fail Refusal.not_held }
 
   link = @open.first_where(contact => contact.joins(from, to))
-  if link is some(contact) {
+  is_full = link is some(open) and not @traffic.admit(open, from, to, bundle.size())
+  if link is some(contact) and not is_full {
     bundle.due = @now + contact.delay
     bundle.hops.push(Hop { from, to, sent: @now, arrives: bundle.due })
   } else {
@@ -252,7 +297,7 @@ pub fn Network.send(edit self, from: Name, id: Name, to: Name, payload: Str) {
     bundle.return_count += 1
   }
 
-  parcel = Parcel { id, from, to, payload, is_returned: link is none }
+  parcel = Parcel { id, from, to, payload, is_returned: link is none or is_full, is_full }
   spec due = bundle.due
   spec queued = parcel
   @parcels.get_or_insert(bundle.due, []).push(parcel)

@@ -61,6 +61,29 @@ test "an id can't be used again, even after its bundle was dropped" {
   expect network.fate_of("x") == :dropped("a", Drop { tick: 1, reason: "expired" })
 }
 
+// Creates and sends a bundle of each size, and returns the sizes of those that are on the link.
+fn Network.send_sizes(edit self, from: Name, to: Name, sizes: [ByteCount]) -> List<ByteCount> {
+  sizes.filter(size => {
+    id: Name = "x{@bundles.size}"
+    @create(from, id, to, size)
+    @send(from, id, to, "a payload doesn't count")
+    @fate_of(id) is :on_link(_)
+  })
+}
+
+test "each direction has its own room, which is new at each tick" {
+  var network =
+    Network.new(plan.parse("node a x\nnode b x\ncontact a b from 0 to 3 delay 9 rate 10"))
+  expect network.send_sizes("a", "b", [6, 5, 4, 1]) == [6, 4]
+  expect network.send_sizes("b", "a", [11, 10]) == [10]
+  expect network.advance().map(parcel => (parcel.id, parcel.is_returned, parcel.is_full))
+    == [("x1", true, true), ("x3", true, true), ("x4", true, true)]
+
+  network.run_to(2)
+  expect network.send("a", "x0", "b", "") fails :not_held
+  expect network.send_sizes("a", "b", [11, 10, 1]) == [10]
+}
+
 type Who = a | b | c
 type Id = x | y
 type Step = create(Who, Id, Who) | send(Who, Id, Who) | drop(Who, Id) | wait

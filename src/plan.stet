@@ -16,8 +16,9 @@ fn is_word(text: Str) -> Bool {
 
 pub data Node { name: Name, program: Text, arguments: List<Text> }
 
-// Nodes `a` and `b` can send to each other at every tick from `first` to `last`, inclusive.
-pub data Contact { a: Name, b: Name, first: Tick, last: Tick, delay: Int }
+// Nodes `a` and `b` can send to each other at every tick from `first` to `last`, inclusive. If
+// there's a rate, each direction carries at most that much in each tick.
+pub data Contact { a: Name, b: Name, first: Tick, last: Tick, delay: Int, rate: ByteCount? = none }
   where first <= last and 1 <= delay <= Int.max_value() - last
 
 pub fn Contact.is_open(self, tick: Int) -> Bool { @first <= tick <= @last }
@@ -51,7 +52,7 @@ pub type Plan { pub readonly nodes: List<Node>, pub readonly contacts: List<Cont
     contact.a != contact.b and has_node(@nodes, contact.a) and has_node(@nodes, contact.b)
   }
 
-  // No two contacts overlap, so an open link has just one delay.
+  // No two contacts overlap, so an open link has just one delay and one rate.
   claim every i in 0..@contacts.size {
     every j in 0..i { not overlap(@contacts[i], @contacts[j]) }
   }
@@ -65,6 +66,17 @@ pub spec fn Plan.delay(self, from: Name, to: Name, tick: Int) -> Int? {
 
   contact = try @contacts.first_where(contact => can_talk(contact, from, to, tick))
   contact.delay
+}
+
+// The rate of the link between two nodes at `tick`, which is none if it's closed or unlimited.
+pub spec fn Plan.rate(self, from: Name, to: Name, tick: Int) -> ByteCount? {
+  claim result is none or @delay(from, to, tick) is not none
+  claim every contact in @contacts {
+    if can_talk(contact, from, to, tick) { result == contact.rate }
+  }
+
+  contact = try @contacts.first_where(contact => can_talk(contact, from, to, tick))
+  contact.rate
 }
 
 // The rehearsal's last tick, which is the latest that a bundle could arrive.
@@ -129,8 +141,14 @@ fn parse_node(words: [Text]) -> Node {
 fn parse_contact(words: [Text]) -> Contact {
   claim if succeeds { result.a != result.b }
 
-  [_, a, b, "from", from, "to", to, "delay", after] = words
+  [_, a, b, "from", from, "to", to, "delay", after, ..] = words
     else fail Mistake { reason: "expected `contact NODE NODE from TICK to TICK delay TICKS`" }
+
+  rate: ByteCount? = match words[9..] {
+    [] => none
+    ["rate", bytes] => parse_bytes(bytes)
+    else => fail Mistake { reason: "expected `rate BYTES` or nothing after the delay" }
+  }
 
   first = parse_ticks(from)
   last = parse_ticks(to)
@@ -145,7 +163,7 @@ fn parse_contact(words: [Text]) -> Contact {
     fail Mistake { reason: "a bundle would arrive later than the clock can count" }
   }
 
-  Contact { a: parse_name(a), b: parse_name(b), first, last, delay }
+  Contact { a: parse_name(a), b: parse_name(b), first, last, delay, rate }
 }
 
 fn parse_name(word: Text) -> Name {
@@ -156,6 +174,13 @@ fn parse_name(word: Text) -> Name {
 fn parse_ticks(word: Str) -> Tick {
   if word.to_int() is some(number) and number >= 0 { return number }
   fail Mistake { reason: "expected a whole number of ticks, but found `{word}`" }
+}
+
+fn parse_bytes(word: Str) -> ByteCount {
+  if word.to_int() is some(number) and ByteCount.of(number) is some(bytes) { return bytes }
+  fail Mistake {
+    reason: "expected a whole number of bytes from 1 to 1000000000000, but found `{word}`",
+  }
 }
 
 fn check_nodes_exist(nodes: Map<Text, Node>, contacts: [NumberedContact]) {

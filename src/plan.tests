@@ -56,6 +56,20 @@ test contact_refusal {
   "a b from 4 to 9 delay 1\ncontact b a from 0 to 4 delay 2" => "4: the contact overlaps the one on line 3"
 }
 
+fn rate_refusal(words: Str) -> Text { contact_refusal("a b from 0 to 4 delay 1 {words}") }
+
+test rate_refusal {
+  "rate 1"             => "accepted"
+  "rate 1000000000000" => "accepted"
+  "rate 0"             => "3: expected a whole number of bytes from 1 to 1000000000000, but found `0`"
+  "rate -5"            => "3: expected a whole number of bytes from 1 to 1000000000000, but found `-5`"
+  "rate 1,000"         => "3: expected a whole number of bytes from 1 to 1000000000000, but found `1,000`"
+  "rate 1000000000001" => "3: expected a whole number of bytes from 1 to 1000000000000, but found `1000000000001`"
+  "rate"               => "3: expected `rate BYTES` or nothing after the delay"
+  "speed 5"            => "3: expected `rate BYTES` or nothing after the delay"
+  "rate 5 rate 6"      => "3: expected `rate BYTES` or nothing after the delay"
+}
+
 table Pair | words: Str | id: Int {
   ab       | "a b"      | 0
   ba       | "b a"      | 0

@@ -3,7 +3,8 @@ part messages, requests, proofs/protocol
 
 import json { Json }
 import ./network {
-  Bundle, Network, Parcel, Refusal, are_due, due_at, ends_at, loses_nothing, may_use, recipient,
+  Bundle, Network, Parcel, Refusal, are_due, due_at, ends_at, lacks_room, loses_nothing, may_use,
+  recipient,
 }
 import ./plan { ByteCount, Contact, Name, Plan, Tick, can_talk, has_node }
 
@@ -12,10 +13,10 @@ pub data TickMessage {
   node: Name,
   links: List<Link> = [],
   arrived: List<Arrival> = [],
-  returned: List<Send> = [],
+  returned: List<Return> = [],
 }
 
-pub data Link { to: Name, delay: Int }
+pub data Link { to: Name, delay: Int, rate: ByteCount? = none }
 
 pub data Arrival {
   id: Name,
@@ -26,7 +27,14 @@ pub data Arrival {
   size: ByteCount? = none,
 }
 
+pub data Return { id: Name, to: Name, payload: Text, is_full: Bool = false }
+
 pub TickMessage is Json
+
+pub Return is Json {
+  is_full as "full"
+  omits_defaults = true
+}
 
 pub data Ack { tick: Tick, create: List<Create> = [], send: List<Send> = [], drop: List<Drop> = [] }
 pub data Create { id: Name, destination: Name, size: ByteCount? = none }

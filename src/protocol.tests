@@ -39,6 +39,23 @@ test "an arrival has a size just when its create gave one, even a size of 1" {
     == `{"tick":1,"node":"b","links":[],"arrived":[{"id":"x","source":"a","destination":"c","from":"a","payload":"","size":1},{"id":"y","source":"a","destination":"c","from":"a","payload":""}],"returned":[]}`
 }
 
+test "a link has its rate, and only what didn't fit comes back as full" {
+  var network =
+    Network.new(plan.parse("node a x\nnode b x\ncontact a b from 0 to 1 delay 2 rate 5"))
+  ack = Ack {
+    tick: 0,
+    create: ["x", "y"].map(id => Create { id, destination: "b", size: 6 }),
+    send: [Send { id: "x", to: "b" }, Send { id: "y", to: "c" }],
+  }
+
+  expect ack.apply("a", edit network) == []
+  parcels = network.advance()
+  expect lines(network, parcels).lines() == [
+    `{"tick":1,"node":"a","links":[{"to":"b","delay":2,"rate":5}],"arrived":[],"returned":[{"id":"x","to":"b","payload":"","full":true},{"id":"y","to":"c","payload":""}]}`,
+    `{"tick":1,"node":"b","links":[{"to":"a","delay":2,"rate":5}],"arrived":[],"returned":[]}`,
+  ]
+}
+
 fn is_valid_size(size: Str) -> Bool {
   line = `{"ack":0,"create":[{"id":"x","destination":"b","size":SIZE}]}`.replace("SIZE", size)
   _ = parse_ack(line) catch _ { return false }
@@ -73,6 +90,7 @@ test "a line that isn't an acknowledgement is refused" {
     `{"ack":0} {"ack":1}`,
     `{"ack":0,"send":[{"id":"x"}]}`,
     `{"ack":0,"send":[{"id":"x","to":"b","size":1}]}`,
+    `{"ack":0,"send":[{"id":"x","to":"b","full":true}]}`,
     `{"ack":0,"create":[{"id":"two words","destination":"b"}]}`,
   )
   expect parse_ack(line) fails json.Error { .. }

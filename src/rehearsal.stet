@@ -76,14 +76,14 @@ spec fn was_handed_over(parcel: Parcel, tick: Int) -> Bool {
   any Fleet.tell(_, _, message) returned _ { message.tick == tick and hands_over(message, parcel) }
 }
 
-// Whether each send that's due at `now` has been handed over in a message for that tick.
-spec fn sends_were_handed_over(plan: Plan, now: Int) -> Bool {
+// Whether each send that's due now has been handed over in a message for this tick.
+spec fn sends_were_handed_over(network: Network) -> Bool {
   every Fleet.collect(_, _, _, _) returned round {
     every node, answer in round.answers {
-      if answer.ack is some(ack) and plan.nodes.get(node) is some(sender) {
+      if answer.ack is some(ack) and network.plan.nodes.get(node) is some(sender) {
         every send in ack.send {
-          send.due(sender.name, round.tick, plan) != now
-            or was_handed_over(send.parcel(sender.name, round.tick, plan), now)
+          send.due(sender.name, round.tick, network) != network.now
+            or was_handed_over(send.parcel(sender.name, round.tick, network), network.now)
         }
       }
     }
@@ -170,8 +170,13 @@ fn play(plan: Plan, edit fleet: Fleet, deadline: Duration) -> Outcome {
   }
 
   // What a node sends is in its neighbor's message exactly the link's delay later, or back in its
-  // own at the next tick if the link was closed, unless the clock stops first.
-  claim before Fleet.collect(_, tick, _, _) { sends_were_handed_over(plan, tick) }
+  // own at the next tick if the link was closed or full, unless the clock stops first.
+  claim before Fleet.collect(_, tick, _, _) {
+    last protocol.tick_messages(state, _) returned _
+      and state.plan == plan
+      and state.now == tick
+      and sends_were_handed_over(state)
+  }
 
   // A refused request stops the rehearsal, and its node is named.
   claim every Ack.apply(_, node, _) returned refusals {
@@ -194,9 +199,7 @@ fn play(plan: Plan, edit fleet: Fleet, deadline: Duration) -> Outcome {
     invariant every Fleet.collect(_, _, _, _) returned round { round.is_acknowledged() }
     invariant every Fleet.collect(_, _, _, _) returned round { accounts_for(round, network, []) }
     invariant every Ack.apply(_, _, _) returned refusals { refusals.is_empty() }
-    invariant every Fleet.collect(_, _, _, _) returned round {
-      has_due_sends(round, plan, network.now, due)
-    }
+    invariant every Fleet.collect(_, _, _, _) returned round { has_due_sends(round, network, due) }
 
     invariant Fleet.collect.calls.size == network.now
     invariant Fleet.tell.calls.size == plan.nodes.size * network.now
@@ -229,7 +232,7 @@ fn play(plan: Plan, edit fleet: Fleet, deadline: Duration) -> Outcome {
     spec settled = network
     due = network.advance()
     proof rounds_stay_accounted_for(settled, network, [])
-    proof sends_come_due(settled, due)
+    proof sends_come_due(settled, network, due)
   }
 }
 

@@ -15,9 +15,12 @@ pub spec fn Create.is_done(self, node: Name, tick: Int, network: Network) -> Boo
 
 pub spec fn Send.is_done(self, node: Name, tick: Int, network: Network) -> Bool {
   bundle = network.bundles.get(@id) else return false
-  due = @due(node, tick, network.plan)
-  parcel = @parcel(node, tick, network.plan)
-  (due <= network.now or (due <= Int.max_value() and due_at(network.parcels, due).has(parcel)))
+  due = @due(node, tick, network)
+  parcel = @parcel(node, tick, network)
+  bundle.due > tick
+    and (not parcel.is_full or lacks_room(network, node, @to, tick, bundle.size()))
+    and (due <= network.now
+      or (due <= Int.max_value() and due_at(network.parcels, due).has(parcel)))
     and (parcel.is_returned or any hop in bundle.hops {
       hop.from == node and hop.to == @to and hop.sent == tick and hop.arrives == due
     })
@@ -31,14 +34,22 @@ pub spec fn Drop.is_done(self, node: Name, tick: Int, network: Network) -> Bool 
     and drop.reason == @reason
 }
 
-// A bundle is due at the neighbor the link's delay later, or else back at `node` at the next tick.
-pub spec fn Send.due(self, node: Name, tick: Int, plan: Plan) -> Int {
-  tick + (plan.delay(node, @to, tick) else 1)
+// Whether the link was open and the bundle still didn't leave. `is_done` says when that may be.
+pub spec fn Send.is_full(self, node: Name, tick: Int, network: Network) -> Bool {
+  network.plan.delay(node, @to, tick) is not none
+    and network.bundles.get(@id) is some(bundle)
+    and every hop in bundle.hops { hop.sent != tick }
 }
 
-pub spec fn Send.parcel(self, node: Name, tick: Int, plan: Plan) -> Parcel {
-  is_returned = plan.delay(node, @to, tick) is none
-  Parcel { id: @id, from: node, to: @to, payload: @payload, is_returned }
+// A bundle is due at the neighbor the link's delay later, or else back at `node` at the next tick.
+pub spec fn Send.due(self, node: Name, tick: Int, network: Network) -> Int {
+  tick + if @is_full(node, tick, network) { 1 } else { network.plan.delay(node, @to, tick) else 1 }
+}
+
+pub spec fn Send.parcel(self, node: Name, tick: Int, network: Network) -> Parcel {
+  is_full = @is_full(node, tick, network)
+  is_returned = is_full or network.plan.delay(node, @to, tick) is none
+  Parcel { id: @id, from: node, to: @to, payload: @payload, is_returned, is_full }
 }
 
 pub spec fn Create.refused(self) -> Refused {

@@ -20,7 +20,9 @@ proof fn links_are_the_open_ones(message: TickMessage, network: Network) {
 
   prove every link: Link {
     message.links.has(link) == any contact in network.open {
-      can_talk(contact, message.node, link.to, message.tick) and contact.delay == link.delay
+      can_talk(contact, message.node, link.to, message.tick)
+        and contact.delay == link.delay
+        and contact.rate == link.rate
     }
   }
 }

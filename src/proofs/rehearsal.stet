@@ -22,23 +22,22 @@ proof fn rounds_stay_accounted_for(before: Network, after: Network, faults: [Fau
   }
 }
 
-// Whether `parcels` has each of the round's sends that's due at `now`.
-spec fn has_due_sends(round: Round, plan: Plan, now: Int, parcels: [Parcel]) -> Bool {
+// Whether `parcels` has each of the round's sends that's due now.
+spec fn has_due_sends(round: Round, network: Network, parcels: [Parcel]) -> Bool {
   every node, answer in round.answers {
-    if answer.ack is some(ack) and plan.nodes.get(node) is some(sender) {
+    if answer.ack is some(ack) and network.plan.nodes.get(node) is some(sender) {
       every send in ack.send {
-        send.due(sender.name, round.tick, plan) != now
-          or parcels.has(send.parcel(sender.name, round.tick, plan))
+        send.due(sender.name, round.tick, network) != network.now
+          or parcels.has(send.parcel(sender.name, round.tick, network))
       }
     }
   }
 }
 
-proof fn sends_come_due(network: Network, parcels: [Parcel]) {
-  require network.now < Int.max_value() and parcels == due_at(network.parcels, network.now + 1)
+proof fn sends_come_due(before: Network, after: Network, parcels: [Parcel]) {
+  require after.plan == before.plan and identical(after.bundles, before.bundles)
+  require after.now == before.now + 1 and parcels == due_at(before.parcels, after.now)
   claim every round: Round {
-    if accounts_for(round, network, []) {
-      has_due_sends(round, network.plan, network.now + 1, parcels)
-    }
+    if accounts_for(round, before, []) { has_due_sends(round, after, parcels) }
   }
 }

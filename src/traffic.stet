@@ -1,0 +1,36 @@
+// What has been put on the links that have a rate.
+import ./plan { ByteCount, Contact, Name }
+
+pub type Traffic { this_tick: Map<(Name, Name), ByteCount> }
+
+pub fn Traffic.new() -> Traffic {
+  claim every from: Name, to: Name { result.used(from, to) == 0 }
+
+  Traffic { this_tick: Map() }
+}
+
+// How much of this tick's room is taken, in one direction.
+pub fn Traffic.used(self, from: Name, to: Name) -> Int { @this_tick.get((from, to)) else 0 }
+
+// Takes room for a bundle on an open contact, or returns false if it doesn't fit.
+pub fn Traffic.admit(edit self, contact: Contact, from: Name, to: Name, size: ByteCount) -> Bool {
+  spec before = old @used(from, to)
+  claim result == (contact.rate is not some(rate) or before + size <= rate)
+  claim @used(from, to) == before + if result and contact.rate is not none { size } else { 0 }
+  claim every one: Name, other: Name {
+    (one == from and other == to) or @used(one, other) == (old self).used(one, other)
+  }
+
+  rate = contact.rate else return true
+  used = @used(from, to) + size
+  if used > rate { return false }
+  @this_tick[(from, to)] = used
+  true
+}
+
+// Unused room isn't saved for the next tick.
+pub fn Traffic.end_tick(edit self) {
+  claim every from: Name, to: Name { @used(from, to) == 0 }
+
+  @this_tick.clear()
+}
