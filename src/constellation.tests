@@ -277,11 +277,31 @@ fn RandomNodes.row(self, requests: [Request], now: Int) -> Row {
   Row { text: "{id} {source} {destination} {created} {fate} {time} {returns} {route}", fate, took }
 }
 
-// The table and the totals, if the clock stopped at `now` and only `heard` had answered that tick.
-fn RandomNodes.bundle_lines(self, now: Int, heard: [Text]) -> List<Text> {
+// The tables and the totals, if the clock stopped at `now` and only `heard` had answered that tick.
+fn RandomNodes.table_lines(self, now: Int, heard: [Text]) -> List<Text> {
   requests = @requests
     .filter(request => request.tick < now or (request.tick == now and heard.has(request.node)))
     .sorted_by(request => (request.tick, request.node[..]))  // The plan's nodes are alphabetical.
+  @bundle_lines(requests, now) + @link_lines(requests)
+}
+
+fn RandomNodes.link_lines(self, requests: [Request]) -> List<Text> {
+  var rows = List<Text>()
+  for Window { ends, first, last, rate, .. } in @windows {
+    bytes = rate else continue
+    for (from, to) in [(ends[0], ends[1]), (ends[1], ends[0])] {
+      made = requests.filter(request => request.node == from and first <= request.tick <= last)
+      carried = made.filter(request => request.action == :send(to)).sum(sent => @size(sent.id))
+      used = 100 * carried / (bytes * (last - first + 1))
+      full = made.count(request => request.action == :send_too_much(to))
+      rows.push("{from} {to} {first}-{last} {bytes} {carried} {used}% {full}")
+    }
+  }
+
+  if rows.is_empty() { [] } else { ["", "FROM TO TICKS RATE CARRIED USED FULL"] + rows }
+}
+
+fn RandomNodes.bundle_lines(self, requests: [Request], now: Int) -> List<Text> {
   rows = requests.group_by(request => request.id).map((_, its_own) => @row(its_own, now))
   if rows.is_empty() { return ["No bundles were created."] }
 
@@ -350,19 +370,19 @@ fn rehearse(seed: u64, play: fn() -> CommandResult) -> CommandResult {
 // The report's lines, without the spaces that align them.
 fn lines_of(report: Str) -> List<Text> { report.lines().map(line => line.words().list().join(" ")) }
 
-// The lines that say how the rehearsal ended, and those about its bundles.
+// The lines that say how the rehearsal ended, and all that follow them.
 fn parts_of(report: Str) -> (List<Text>, List<Text>) {
-  (ending, some(bundles)) = report.cut_text("\n\n") else panic("there's no report")
-  (lines_of(ending), lines_of(bundles))
+  (ending, some(tables)) = report.cut_text("\n\n") else panic("there's no report")
+  (lines_of(ending), lines_of(tables))
 }
 
 fn expect_finished(outcome: CommandResult) {
   now = Nodes.last_tick()
   expect outcome.exit_code == 0
   expect names.all(name => Nodes.latest_tick.get(name) == now)
-  (ending, bundles) = parts_of(outcome.stdout)
+  (ending, tables) = parts_of(outcome.stdout)
   expect ending == ["The rehearsal finished at tick {now}."]
-  expect bundles == Nodes.bundle_lines(now, heard: names)
+  expect tables == Nodes.table_lines(now, heard: names)
 }
 
 test "the report agrees with what the nodes saw" (seed: u64) {
@@ -383,14 +403,14 @@ fn check_final_tick(line: Str) -> Int {
 
 // The report has to name each node that didn't answer its last tick, and none that did.
 fn expect_report_after_failures(outcome: CommandResult) {
-  (ending, bundles) = parts_of(outcome.stdout)
+  (ending, tables) = parts_of(outcome.stdout)
   now = check_final_tick(ending[0])
   heard = names.filter(name => not ending.any(line => line.starts_with("Node {name} ")))
   for name in names {
     expect written(name, now) != if heard.has(name) { :no } else { :yes }
   }
 
-  expect bundles == Nodes.bundle_lines(now, heard)
+  expect tables == Nodes.table_lines(now, heard)
 
   if heard == names {
     expect outcome.exit_code == 0
@@ -404,14 +424,14 @@ fn expect_report_after_failures(outcome: CommandResult) {
 
 // After a signal, any of the answers to the last tick may still have been in their pipes.
 fn expect_report_after_signal(report: Str) {
-  (ending, bundles) = parts_of(report)
+  (ending, tables) = parts_of(report)
   now = check_final_tick(ending[0])
   var groups: List<List<Text>> = [[]]
   for name in names.filter(name => written(name, now) != :no) {
     groups += groups.map(group => group + [name])
   }
 
-  expect groups.any(heard => bundles == Nodes.bundle_lines(now, heard))
+  expect groups.any(heard => tables == Nodes.table_lines(now, heard))
 }
 
 fn rehearse_with_failures(seed: u64) {
@@ -472,12 +492,12 @@ fn rehearse_with_misdeeds(seed: u64, tick: u8, misdeeds: [Misdeed?], play: fn() 
     expected += complaints(name, misdeed, is_first: not misdeeds[..at].has(:reuses_an_id))
   }
 
-  (ending, bundles) = parts_of(outcome.stdout)
+  (ending, tables) = parts_of(outcome.stdout)
   expect outcome.exit_code == 1 and ending == expected
   expect names.all(name => Nodes.latest_tick.get(name) == now)
 
   heard = names.filter(name => misdeeds[position(name)]?.is_heard else true)
-  expect bundles == Nodes.bundle_lines(now, heard)
+  expect tables == Nodes.table_lines(now, heard)
 }
 
 test "every node that does wrong is named, and every bundle is accounted for" (

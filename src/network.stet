@@ -145,8 +145,8 @@ pub type Network {
   pub readonly open: List<Contact>,
   pub readonly bundles: Map<Name, Bundle>,  // In the order they were created. None is ever removed.
   pub readonly parcels: Map<Tick, List<Parcel>>,  // By the tick at which they're handed over.
+  pub readonly traffic: Traffic,
   timetable: Timetable,
-  traffic: Traffic,
 }
   claim @timetable.contacts == @plan.contacts and @timetable.now == @now
   claim @open == @plan.contacts.filter(contact => contact.is_open(@now))

@@ -2,45 +2,74 @@
 import exec { ExitStatus }
 import printf
 import unicode
-import ./network { Bundle, Fate, is_delivered_at }
+import ./network { Bundle, Fate, Network, is_delivered_at }
 import ./plan { Name, Tick }
 import ./protocol { Refused }
 import ./rehearsal { Fault, Outcome }
 import ./round { Problem }
+import ./traffic { Usage }
 
 // How much of a node's stray line is quoted, which is enough to find where it was printed.
 const quoted_bytes = 80
 
-const headings: List<Text> = [
+const bundle_headings: List<Text> = [
   "BUNDLE", "SOURCE", "DESTINATION", "CREATED", "FATE", "TOOK", "RETURNS", "ROUTE",
 ]
 
+const link_headings: List<Text> = ["FROM", "TO", "TICKS", "RATE", "CARRIED", "USED", "FULL"]
+
 pub fn text(outcome: Outcome) -> Text {
-  spec entries = outcome.network.bundles.entry_list()
+  // However the rehearsal ended, the report ends with its bundles and then its links.
+  claim result.ends_with(bundle_section(outcome.network) + link_section(outcome.network))
+
+  var report = ""
+  for line in ending_lines(outcome) { report.add("{printf.replace_control_chars(line)}\n") }
+  report + bundle_section(outcome.network) + link_section(outcome.network)
+}
+
+fn bundle_section(network: Network) -> Text {
+  spec entries = network.bundles.entry_list()
 
   // The table has one row for each bundle, in the order they were created, with that bundle's fate.
   claim before unicode.format_table(rows, _) {
     rows.size == entries.size + 1 and every at, entry in entries {
       rows[at + 1].get(0) == entry.key
-        and rows[at + 1].get(4) == describe_fate(entry.value.fate(outcome.network.now))
+        and rows[at + 1].get(4) == describe_fate(entry.value.fate(network.now))
     }
   }
 
-  // The report ends with that table and the totals, unless there are no bundles.
+  // The section ends with that table and the totals, unless there are no bundles.
   claim entries.is_empty()
     or (last unicode.format_table returned table
-      and result.ends_with(
-        table + "\n" + Totals.of(outcome.network.bundles, outcome.network.now).lines()
-      ))
+      and result.ends_with(table + "\n" + Totals.of(network.bundles, network.now).lines()))
 
-  now = outcome.network.now
-  bundles = outcome.network.bundles
-  var report = ""
-  for line in ending_lines(outcome) { report.add("{printf.replace_control_chars(line)}\n") }
-  if bundles.is_empty() { return report + "\nNo bundles were created.\n" }
+  now = network.now
+  bundles = network.bundles
+  if bundles.is_empty() { return "\nNo bundles were created.\n" }
 
-  rows = [headings] + bundles.map((id, bundle) => row(id, bundle, now))
-  "{report}\n{unicode.format_table(rows, [])}\n{Totals.of(bundles, now).lines()}"
+  rows = [bundle_headings] + bundles.map((id, bundle) => row(id, bundle, now))
+  "\n{unicode.format_table(rows, [])}\n{Totals.of(bundles, now).lines()}"
+}
+
+fn link_section(network: Network) -> Text {
+  var rows = List<List<Text>>()
+  for contact in network.plan.contacts {
+    rate = contact.rate else continue
+    capacity = i128(rate) * (contact.last - contact.first + 1)
+    for (from, to) in [(contact.a, contact.b), (contact.b, contact.a)] {
+      Usage { carried, full_count } = network.traffic.usage(contact, from, to)
+      ticks = "{contact.first}-{contact.last}"
+      used = "{carried * 100 / capacity}%"
+      rows.push([from, to, ticks, "{rate}", "{carried}", used, "{full_count}"])
+    }
+  }
+
+  table_section(link_headings, rows)
+}
+
+// A table after a blank line, or nothing if it has no rows.
+fn table_section(headings: List<Text>, rows: [List<Text>]) -> Text {
+  if rows.is_empty() { "" } else { "\n{unicode.format_table([headings] + rows, [])}" }
 }
 
 fn ending_lines(outcome: Outcome) -> List<Text> {

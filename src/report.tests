@@ -1,4 +1,3 @@
-import ./network { Network }
 import ./rehearsal { BadExit, Ending }
 
 test "each bundle has a row with its fate, its delivery time and its route" {
@@ -75,4 +74,22 @@ test "every fault names its node, and a node's own text can't add a line" {
     "  Node f tried to create bundle x, but that id is taken.",
     "  Node g tried to send bundle x, but doesn't hold it.",
   ]
+}
+
+test "USED is right for the longest contact at the highest rate, even after an interruption" {
+  var network = Network.new(plan.parse("""
+    node a router
+    node b router
+    contact a b from 0 to 9223372036854775806 delay 1 rate 1000000000000
+    """))
+  network.create("b", "x", "a", size: 1_000_000_000_000)
+  network.send("b", "x", "a", "")
+  expect text(Outcome { ending: :interrupted, network }).ends_with("""
+    1 dropped
+
+    FROM  TO  TICKS                  RATE           CARRIED        USED  FULL
+    a     b   0-9223372036854775806  1000000000000  0              0%    0
+    b     a   0-9223372036854775806  1000000000000  1000000000000  0%    0
+
+    """)
 }

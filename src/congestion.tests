@@ -1,0 +1,140 @@
+// Whole rehearsals with sizes, rates and storage, on a simulated machine with scripted nodes.
+import exec { Script, ScriptStep }
+import server/scenarios { CommandResult, run_command }
+import ./main
+
+with scenarios
+
+fn with_plan(text: Str, scene: fn()) {
+  scenarios.run(main.main, autostart: false, files: [("plan", text)], scene)
+}
+
+fn answering(answers: [Text]) -> List<ScriptStep> {
+  answers.flat_map(line => [ScriptStep.read_until("\n"), :stdout("{line}\n")])
+}
+
+fn register(program: Str, answers: [Text]) {
+  Exec.register(program, Script { steps: answering(answers) + [:read_to_end] })
+}
+
+fn idle(tick_count: Int) -> List<Text> { List.filled_by(tick_count, tick => "\{\"ack\":{tick}}") }
+
+// Whether `text` is in the message for `tick` of the node at that position in the plan.
+fn was_told(node: Int, tick: Int, text: Str) -> Bool {
+  Exec.stdin_of(node).lines()[tick].contains(text)
+}
+
+test "a send that doesn't fit comes back, and a later, smaller one still crosses" {
+  plan = """
+    node a a
+    node b b
+    contact a b from 0 to 1 delay 2 rate 1000
+    """
+  with_plan(plan, () => {
+    register("a", [
+      `{"ack":0,"create":[{"id":"x","destination":"b","size":600},{"id":"y","destination":"b","size":500},{"id":"z","destination":"b","size":400}],"send":[{"id":"x","to":"b"},{"id":"y","to":"b"},{"id":"z","to":"b"}]}`,
+      `{"ack":1,"send":[{"id":"y","to":"b"}]}`,
+      `{"ack":2}`,
+      `{"ack":3}`,
+    ])
+    register("b", idle(4))
+    stdout = """
+      The rehearsal finished at tick 3.
+
+      BUNDLE  SOURCE  DESTINATION  CREATED  FATE            TOOK  RETURNS  ROUTE
+      x       a       b            0        delivered at 2  2     0        a [0-2] b
+      y       a       b            0        delivered at 3  3     1        a [1-3] b
+      z       a       b            0        delivered at 2  2     0        a [0-2] b
+
+      Bundles: 3 created, 3 delivered, 0 held, 0 dropped
+      Delivery time in ticks: shortest 2, mean 2.3, longest 3
+
+      FROM  TO  TICKS  RATE  CARRIED  USED  FULL
+      a     b   0-1    1000  1500     75%   1
+      b     a   0-1    1000  0        0%    0
+
+      """
+    expect run_command("plan") == CommandResult { stdout }
+    expect was_told(0, 0, `"rate":1000`) and not was_told(0, 0, "storage")
+    expect was_told(0, 1, `"returned":[{"id":"y","to":"b","payload":"","full":true}]`)
+    expect was_told(1, 2, `"size":600`) and was_told(1, 2, `"size":400`)
+    expect was_told(1, 3, `"size":500`)
+  })
+}
+
+test "a bundle's size is 1 by default, and each direction has its own room and row" {
+  plan = """
+    node a a
+    node b b
+    contact b a from 0 to 2 delay 1 rate 2
+    """
+  with_plan(plan, () => {
+    register("a", [
+      `{"ack":0}`,
+      `{"ack":1,"create":[{"id":"p","destination":"b"},{"id":"q","destination":"b"},{"id":"r","destination":"b"}],"send":[{"id":"r","to":"b","payload":"a payload does not count"},{"id":"p","to":"b"},{"id":"q","to":"b"}]}`,
+      `{"ack":2}`,
+      `{"ack":3}`,
+    ])
+    register("b", [
+      `{"ack":0}`,
+      `{"ack":1,"create":[{"id":"u","destination":"a","size":2}],"send":[{"id":"u","to":"a"}]}`,
+      `{"ack":2,"create":[{"id":"v","destination":"a","size":2}],"send":[{"id":"v","to":"a"}]}`,
+      `{"ack":3}`,
+    ])
+    stdout = """
+      The rehearsal finished at tick 3.
+
+      BUNDLE  SOURCE  DESTINATION  CREATED  FATE            TOOK  RETURNS  ROUTE
+      p       a       b            1        delivered at 2  1     0        a [1-2] b
+      q       a       b            1        held by a       -     1        a
+      r       a       b            1        delivered at 2  1     0        a [1-2] b
+      u       b       a            1        delivered at 2  1     0        b [1-2] a
+      v       b       a            2        delivered at 3  1     0        b [2-3] a
+
+      Bundles: 5 created, 4 delivered, 1 held, 0 dropped
+      Delivery time in ticks: shortest 1, mean 1.0, longest 1
+
+      FROM  TO  TICKS  RATE  CARRIED  USED  FULL
+      b     a   0-2    2     4        66%   0
+      a     b   0-2    2     2        33%   1
+
+      """
+    expect run_command("plan") == CommandResult { stdout }
+    expect not was_told(1, 2, "size")
+  })
+}
+
+test "a bundle that's larger than the rate has to wait for another contact" {
+  plan = """
+    node a a
+    node b b
+    contact a b from 0 to 0 delay 1 rate 100
+    contact a b from 2 to 2 delay 1
+    """
+  with_plan(plan, () => {
+    register("a", [
+      `{"ack":0,"create":[{"id":"x","destination":"b","size":101}],"send":[{"id":"x","to":"b"}]}`,
+      `{"ack":1,"send":[{"id":"x","to":"b"}]}`,
+      `{"ack":2,"send":[{"id":"x","to":"b"}]}`,
+      `{"ack":3}`,
+    ])
+    register("b", idle(4))
+    stdout = """
+      The rehearsal finished at tick 3.
+
+      BUNDLE  SOURCE  DESTINATION  CREATED  FATE            TOOK  RETURNS  ROUTE
+      x       a       b            0        delivered at 3  3     2        a [2-3] b
+
+      Bundles: 1 created, 1 delivered, 0 held, 0 dropped
+      Delivery time in ticks: shortest 3, mean 3.0, longest 3
+
+      FROM  TO  TICKS  RATE  CARRIED  USED  FULL
+      a     b   0-0    100   0        0%    1
+      b     a   0-0    100   0        0%    0
+
+      """
+    expect run_command("plan") == CommandResult { stdout }
+    expect was_told(0, 1, `"full":true`)
+    expect was_told(0, 2, `"id":"x"`) and not was_told(0, 2, "full") and not was_told(0, 2, "rate")
+  })
+}
