@@ -138,3 +138,17 @@ test "a bundle that's larger than the rate has to wait for another contact" {
     expect was_told(0, 2, `"id":"x"`) and not was_told(0, 2, "full") and not was_told(0, 2, "rate")
   })
 }
+
+test "a second storage line for one node is a wrong plan" {
+  plan = """
+    node a a
+    node b b
+    storage a 10
+    contact a b from 0 to 0 delay 1 rate 5
+    storage a 10
+    """
+  with_plan(plan, () => {
+    stderr = "rehearse: plan:5: there's already a storage line for node a\n"
+    expect run_command("plan") == CommandResult { exit_code: 2, stderr }
+  })
+}

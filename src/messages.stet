@@ -77,7 +77,9 @@ pub fn tick_messages(network: Network, take parcels: List<Parcel>) -> List<TickM
   // Each node has one message, in the plan's order.
   claim result.size == network.plan.nodes.size
   claim every at, message in result {
-    message.tick == network.now and message.node == network.plan.nodes[at].name
+    message.tick == network.now
+      and message.node == network.plan.nodes[at].name
+      and message.storage == network.plan.nodes[at].storage
   }
 
   claim every message in result { has_open_links(message, network.plan) }
@@ -101,14 +103,18 @@ pub fn tick_messages(network: Network, take parcels: List<Parcel>) -> List<TickM
 
   var messages = Map.of(
     network.plan.nodes,
-    node => (node.name, TickMessage { tick: network.now, node: node.name }),
+    node => (node.name, TickMessage { tick: network.now, node: node.name, storage: node.storage }),
   )
   spec blank = messages
   for at, contact in network.open {
     invariant messages.keys() == blank.keys()
     invariant every node, message in messages {
-      message == TickMessage { tick: network.now, node, links: message.links }
-        and message.links == links_of(node, network.open[..at])
+      message == TickMessage {
+        tick: network.now,
+        node,
+        storage: blank[node].storage,
+        links: message.links,
+      } and message.links == links_of(node, network.open[..at])
     }
 
     messages[contact.a].links.push(Link { to: contact.b, delay: contact.delay, rate: contact.rate })
@@ -120,6 +126,7 @@ pub fn tick_messages(network: Network, take parcels: List<Parcel>) -> List<TickM
     invariant every node, message in messages {
       message.tick == network.now
         and message.node == node
+        and message.storage == blank[node].storage
         and message.links == links_of(node, network.open)
     }
 

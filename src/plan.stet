@@ -14,7 +14,7 @@ fn is_word(text: Str) -> Bool {
   not text.is_empty() and text.chars.all(c => not c.is_space() and not c.is_unsafe_to_print())
 }
 
-pub data Node { name: Name, program: Text, arguments: List<Text> }
+pub data Node { name: Name, program: Text, arguments: List<Text>, storage: ByteCount? = none }
 
 // Nodes `a` and `b` can send to each other at every tick from `first` to `last`, inclusive. If
 // there's a rate, each direction carries at most that much in each tick.
@@ -93,9 +93,11 @@ pub data InvalidPlan { line: Int?, reason: Text }
 type Mistake { reason: Text }
 
 type NumberedContact { line: Int, contact: Contact }
+type StorageLine { line: Int, node: Name, bytes: ByteCount }
 
 pub fn parse(text: Str) -> Plan {
   var nodes = Map<Text, Node>(), contacts = List<NumberedContact>()
+  var storage = List<StorageLine>()
   for index, source in text.trim_prefix("\u{feff}").lines() {
     invariant every name, node in nodes { node.name == name }
     invariant every each in contacts { each.contact.a != each.contact.b }
@@ -107,13 +109,17 @@ pub fn parse(text: Str) -> Plan {
       match words.first() else continue {
         "node" => add_node(edit nodes, parse_node(words))
         "contact" => contacts.push(NumberedContact { line, contact: parse_contact(words) })
-        else => fail Mistake { reason: "expected a line that begins with `node` or `contact`" }
+        "storage" => storage.push(parse_storage(line, words))
+        else => fail Mistake {
+          reason: "expected a line that begins with `node`, `contact` or `storage`",
+        }
       }
     } catch mistake {
       fail InvalidPlan { line, reason: mistake.reason }
     }
   }
 
+  set_storage(edit nodes, storage)
   if nodes.is_empty() {
     fail InvalidPlan { line: none, reason: "the plan has no nodes" }
   }
@@ -166,6 +172,11 @@ fn parse_contact(words: [Text]) -> Contact {
   Contact { a: parse_name(a), b: parse_name(b), first, last, delay, rate }
 }
 
+fn parse_storage(line: Int, words: [Text]) -> StorageLine {
+  [_, node, bytes] = words else fail Mistake { reason: "expected `storage NODE BYTES`" }
+  StorageLine { line, node: parse_name(node), bytes: parse_bytes(bytes) }
+}
+
 fn parse_name(word: Text) -> Name {
   Name.of(word)
     else fail Mistake { reason: "a name has to be one word, with no spaces or control characters" }
@@ -180,6 +191,18 @@ fn parse_bytes(word: Str) -> ByteCount {
   if word.to_int() is some(number) and ByteCount.of(number) is some(bytes) { return bytes }
   fail Mistake {
     reason: "expected a whole number of bytes from 1 to 1000000000000, but found `{word}`",
+  }
+}
+
+// This waits until the whole plan is read, since a node's storage may come before the node.
+fn set_storage(edit nodes: Map<Text, Node>, storage: [StorageLine]) {
+  for StorageLine { line, node: name, bytes } in storage {
+    edit node = nodes.get(name) else fail InvalidPlan { line, reason: "there's no node {name}" }
+    if node.storage is not none {
+      fail InvalidPlan { line, reason: "there's already a storage line for node {name}" }
+    }
+
+    node.storage = bytes
   }
 }
 

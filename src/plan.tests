@@ -32,7 +32,7 @@ test "the last tick is the latest that a bundle could arrive" {
 
 test refusal {
   "# nothing"            => "0: the plan has no nodes"
-  "nodes a router"       => "1: expected a line that begins with `node` or `contact`"
+  "nodes a router"       => "1: expected a line that begins with `node`, `contact` or `storage`"
   "node a"               => "1: expected `node NAME PROGRAM [ARGUMENT...]`"
   "node a 'router"       => "1: a quote is left open, or the line ends with a backslash"
   "node 'a b' router"    => "1: a name has to be one word, with no spaces or control characters"
@@ -68,6 +68,25 @@ test rate_refusal {
   "rate"               => "3: expected `rate BYTES` or nothing after the delay"
   "speed 5"            => "3: expected `rate BYTES` or nothing after the delay"
   "rate 5 rate 6"      => "3: expected `rate BYTES` or nothing after the delay"
+}
+
+test "a node's storage may come anywhere in the plan" {
+  plan = parse("storage c 1\n{two_nodes}node c router\nstorage a 1000000000000")
+  expect plan.nodes.map(node => node.storage) == [1_000_000_000_000, none, 1]
+  expect refusal("storage a 5") == "1: there's no node a"
+}
+
+fn storage_refusal(words: Str) -> Text { refusal("{two_nodes}storage {words}") }
+
+test storage_refusal {
+  "a"                => "3: expected `storage NODE BYTES`"
+  "a 5 bytes"        => "3: expected `storage NODE BYTES`"
+  "c 5"              => "3: there's no node c"
+  "a 0"              => "3: expected a whole number of bytes from 1 to 1000000000000, but found `0`"
+  "a 1k"             => "3: expected a whole number of bytes from 1 to 1000000000000, but found `1k`"
+  "a 1000000000001"  => "3: expected a whole number of bytes from 1 to 1000000000000, but found `1000000000001`"
+  "a 5\nstorage b 5" => "accepted"
+  "a 5\nstorage a 6" => "4: there's already a storage line for node a"
 }
 
 table Pair | words: Str | id: Int {

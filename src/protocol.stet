@@ -11,6 +11,7 @@ import ./plan { ByteCount, Contact, Name, Plan, Tick, can_talk, has_node }
 pub data TickMessage {
   tick: Tick,
   node: Name,
+  storage: ByteCount? = none,
   links: List<Link> = [],
   arrived: List<Arrival> = [],
   returned: List<Return> = [],

@@ -113,3 +113,11 @@ test "a part that's refused doesn't hold up the rest" {
   expect network.bundles["x"].fate(0) is :on_link(_)
   expect network.bundles["y"].fate(0) is :dropped(_, _)
 }
+
+test "only a node that has storage is told of it" {
+  network = Network.new(plan.parse("node a x\nnode b x\nstorage b 1000"))
+  expect lines(network, []).lines() == [
+    `{"tick":0,"node":"a","links":[],"arrived":[],"returned":[]}`,
+    `{"tick":0,"node":"b","storage":1000,"links":[],"arrived":[],"returned":[]}`,
+  ]
+}
