@@ -152,3 +152,21 @@ test "a second storage line for one node is a wrong plan" {
     expect run_command("plan") == CommandResult { exit_code: 2, stderr }
   })
 }
+
+test "a load above the storage stops even the last tick, and is reported after a stray line" {
+  plan = "node a a\nnode b b\ncontact a b from 0 to 0 delay 1\nstorage a 1000"
+  creates = `"create":[{"id":"x","destination":"a","size":1001}]`
+  overloaded = "  Node a holds 1001 bytes, but has storage for 1000.\n\n"
+  with_plan(plan, () => {
+    register("b", idle(2))
+    register("a", idle(1) + ["\{\"ack\":1,{creates}}\nsummary"])
+    at_the_end = run_command("plan")
+    expect at_the_end.exit_code == 1
+    expect at_the_end.stdout.starts_with("The rehearsal stopped at tick 1.\n{overloaded}")
+
+    register("a", ["\{\"ack\":0,{creates}}\ndebug"])
+    stray = "  Node a printed `debug` after its acknowledgement.\n"
+    expect run_command("plan").stdout
+      .starts_with("The rehearsal stopped at tick 0.\n{stray}{overloaded}")
+  })
+}

@@ -30,6 +30,7 @@ table Misdeed    | is_heard: Bool {
   reuses_an_id   | true
   sends_anothers | true
   drops_anothers | true
+  hoards         | true
 }
 
 // The nodes' routing software, and all that they know between them.
@@ -42,6 +43,7 @@ port Nodes {
 
 shared type RandomNodes {
   windows: List<Window> = [],
+  storage: Map<Text, Int> = Map(),
   rng: random.Rng = random.new(0),
   latest_tick: Map<Text, Int> = Map(),
   created: Map<Text, Created> = Map(),
@@ -80,7 +82,12 @@ fn RandomNodes.draw_plan(edit self, seed: u64) -> Text {
     "contact {ends.join(" ")} from {first} to {last} delay {delay}{rate}\n"
   })
 
-  (nodes + contacts).join("")
+  for name in names {
+    if @draw_bytes(6) is some(bytes) { @storage[name] = bytes }
+  }
+
+  storage = @storage.map((name, bytes) => "storage {name} {bytes}\n")
+  (storage.reversed() + nodes + contacts).join("")
 }
 
 // A size or a limit, which is sometimes left out.
@@ -97,7 +104,7 @@ fn RandomNodes.window(self, from: Str, to: Str, tick: Int) -> Window? {
   none
 }
 
-fn RandomNodes.size(self, id: Str) -> Int { @created[id].size else 1 }
+fn RandomNodes.size(self, id: Str) -> Int { @created.get(id)?.size else 1 }
 
 // Whether the link is open, and the bundle is too large for what this tick's sends have left of it.
 fn RandomNodes.is_too_much(self, id: Str, from: Str, to: Str, tick: Int) -> Bool {
@@ -128,10 +135,11 @@ RandomNodes is Nodes {
       else => {}
     }
 
-    if @rng.below(2) == 0 {
+    hoards = @misdeed(node, tick) == :hoards
+    if hoards or @rng.below(2) == 0 {
       id = "{node}{tick}"
       destination = names[@rng.below(3)]
-      size = @draw_bytes(3)
+      size: Int? = if hoards { 7 } else { @draw_bytes(3) }
       @created[id] = Created { destination, tick, size }
       @held.push((node, id))
       @requests.push(Request { node, tick, id, action: :create(destination) })
@@ -141,18 +149,28 @@ RandomNodes is Nodes {
       )
     }
 
+    // A node drops what it has no room for, unless it's about to stop the rehearsal anyway.
+    is_careful = @misdeed(node, tick) is none | some(:talks_on)
+    var load = 0
     for (holder, id) in copy @held {
-      if holder != node or @rng.below(4) == 0 { continue }
+      if holder != node { continue }
+      to = names[@rng.below(3)]
+      is_full = @is_too_much(id, node, to, tick)
+      is_kept = @rng.below(4) == 0
+      stays = is_kept or is_full or @window(node, to, tick) is none
+      lacks_room = stays and @storage.get(node) is some(storage) and load + @size(id) > storage
+      is_dropped = (is_careful and lacks_room) or @rng.below(8) == 0
+      if stays and not is_dropped { load += @size(id) }
+      if is_kept and not is_dropped { continue }
+
       @held.retain(each => each.1 != id)
-      if @rng.below(8) == 0 {
+      if is_dropped {
         @settled.push(id)
         @requests.push(Request { node, tick, id, action: :drop })
         drop.push(json.object().put("id", id).finish())
         continue
       }
 
-      to = names[@rng.below(3)]
-      is_full = @is_too_much(id, node, to, tick)
       action: Action = if is_full { :send_too_much(to) } else { :send(to) }
       @requests.push(Request { node, tick, id, action })
       @promises.push(match @window(node, to, tick) {
@@ -204,6 +222,8 @@ fn written(node: Str, tick: Int) -> Written {
 
 fn RandomNodes.read_message(edit self, node: Str, tick: Int, line: Str) fails json.Error {
   message = json.parse(line)
+  expect message.at("storage").opt_int() == @storage.get(node)
+
   var links = List<(Text, Int, Int?)>()
   for link in message.at("links").items() {
     links.push((link.at("to").text(), link.at("delay").int(), link.at("rate").opt_int()))
@@ -277,11 +297,22 @@ fn RandomNodes.row(self, requests: [Request], now: Int) -> Row {
   Row { text: "{id} {source} {destination} {created} {fate} {time} {returns} {route}", fate, took }
 }
 
-// The tables and the totals, if the clock stopped at `now` and only `heard` had answered that tick.
-fn RandomNodes.table_lines(self, now: Int, heard: [Text]) -> List<Text> {
-  requests = @requests
+// What counts if the clock stopped at `now`, and only `heard` had answered that tick.
+fn RandomNodes.requests_until(self, now: Int, heard: [Text]) -> List<Request> {
+  @requests
     .filter(request => request.tick < now or (request.tick == now and heard.has(request.node)))
     .sorted_by(request => (request.tick, request.node[..]))  // The plan's nodes are alphabetical.
+}
+
+fn RandomNodes.load(self, node: Str, requests: [Request], tick: Int) -> Int {
+  by_bundle = requests.filter(request => request.tick <= tick).group_by(request => request.id)
+  held = by_bundle.filter((_, its_own) => @row(its_own, tick).fate == "held by {node}")
+  held.keys().sum(id => @size(id))
+}
+
+// The tables and the totals.
+fn RandomNodes.table_lines(self, now: Int, heard: [Text]) -> List<Text> {
+  requests = @requests_until(now, heard)
   @bundle_lines(requests, now) + @link_lines(requests)
 }
 
@@ -454,6 +485,7 @@ test "the rules hold whatever fails, on any plan" (seed: u64) { rehearse_with_fa
 fn complaints(node: Str, misdeed: Misdeed, is_first: Bool) -> List<Text> {
   stolen = Nodes.stolen.get(node) else ""
   complaint = match misdeed {
+    :hoards => return []  // That's only wrong if it ends up above its storage.
     :is_late => "missed the acknowledgement deadline"
     :exits => "didn't acknowledge: it exited with code 1"
     :babbles => "printed `hello`, which isn't an acknowledgement: must be JSON, but has a syntax error at byte 0"
@@ -484,19 +516,22 @@ fn rehearse_with_misdeeds(seed: u64, tick: u8, misdeeds: [Misdeed?], play: fn() 
     if misdeed == :talks_on and now == Nodes.last_tick() { none } else { misdeed }
   })
 
-  if wrongs.all(misdeed => misdeed is none) { return expect_finished(outcome) }
-
-  var expected: List<Text> = ["The rehearsal stopped at tick {now}."]
+  heard = names.filter(name => misdeeds[position(name)]?.is_heard else true)
+  var faults = List<Text>()
   for at, name in names {
     misdeed = wrongs[at] else continue
-    expected += complaints(name, misdeed, is_first: not misdeeds[..at].has(:reuses_an_id))
+    faults += complaints(name, misdeed, is_first: not misdeeds[..at].has(:reuses_an_id))
+    load = Nodes.load(name, Nodes.requests_until(now, heard), now)
+    if misdeed.is_heard and Nodes.storage.get(name) is some(storage) and load > storage {
+      faults.push("Node {name} holds {load} bytes, but has storage for {storage}.")
+    }
   }
 
-  (ending, tables) = parts_of(outcome.stdout)
-  expect outcome.exit_code == 1 and ending == expected
-  expect names.all(name => Nodes.latest_tick.get(name) == now)
+  if faults.is_empty() { return expect_finished(outcome) }
 
-  heard = names.filter(name => misdeeds[position(name)]?.is_heard else true)
+  (ending, tables) = parts_of(outcome.stdout)
+  expect outcome.exit_code == 1 and ending == ["The rehearsal stopped at tick {now}."] + faults
+  expect names.all(name => Nodes.latest_tick.get(name) == now)
   expect tables == Nodes.table_lines(now, heard)
 }
 

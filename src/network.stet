@@ -1,5 +1,6 @@
 // The virtual clock, the links that are open, and where every bundle is.
-import ./plan { ByteCount, Contact, Name, Plan, Tick, has_node }
+import ./loads { Loads }
+import ./plan { ByteCount, Contact, Name, Node, Plan, Tick, has_node }
 import ./timetable { Timetable }
 import ./traffic { Traffic }
 
@@ -132,6 +133,15 @@ pub spec fn lacks_room(network: Network, from: Name, to: Name, tick: Int, size: 
     and carried(network.bundles, from, to, tick) + size > rate
 }
 
+// The total size of the bundles that the node holds, with those on their way back to it.
+pub spec fn load_of(bundles: Map<Name, Bundle>, node: Name, now: Int) -> Int {
+  bundles.values().sum(bundle => bytes_held(bundle, node, now))
+}
+
+spec fn bytes_held(bundle: Bundle, node: Name, now: Int) -> Int {
+  if is_held(bundle, now) and ends_at(bundle, node) { bundle.size() } else { 0 }
+}
+
 pub spec fn due_at(parcels: Map<Tick, List<Parcel>>, tick: Tick) -> [Parcel] {
   if parcels.get(tick) is some(due) { due } else { [] }
 }
@@ -146,6 +156,7 @@ pub type Network {
   pub readonly bundles: Map<Name, Bundle>,  // In the order they were created. None is ever removed.
   pub readonly parcels: Map<Tick, List<Parcel>>,  // By the tick at which they're handed over.
   pub readonly traffic: Traffic,
+  pub readonly loads: Loads,
   timetable: Timetable,
 }
   claim @timetable.contacts == @plan.contacts and @timetable.now == @now
@@ -166,6 +177,10 @@ pub type Network {
       or @traffic.used(from, to) == carried(@bundles, from, to, @now)
   }
 
+  // Each node with storage has its load on record.
+  claim every node in @plan.nodes { node.storage is none or @loads.current.has(node.name) }
+  claim every node, load in @loads.current { load == load_of(@bundles, node, @now) }
+
   claim every _, bundle in @bundles { has_node(@plan.nodes, bundle.node()) }
 
   // A bundle that no node has is in exactly one parcel, which is due at the bundle's tick.
@@ -181,6 +196,7 @@ pub type Network {
         and bundle.due == tick
         and bundle.node() == recipient(parcel)
         and bundle.drop is none
+        and parcel.is_returned == is_held(bundle, @now)
     }
   }
 
@@ -207,7 +223,9 @@ pub fn Network.new(take plan: Plan) -> Network {
 
   timetable = Timetable.new(plan.contacts)
   open = timetable.open_contacts()
-  Network { plan, now: 0, open, bundles: Map(), parcels: Map(), timetable, traffic: Traffic.new() }
+  traffic = Traffic.new()
+  loads = Loads.new(plan.nodes)
+  Network { plan, now: 0, open, bundles: Map(), parcels: Map(), traffic, loads, timetable }
 }
 
 // Whether `parcels` has each bundle that's due now just once, for the right node, and no other.
@@ -231,7 +249,16 @@ pub fn Network.advance(edit self) -> List<Parcel> {
   @now += 1
   @timetable.advance()
   @open = @timetable.open_contacts()
-  @parcels.swap_remove(@now) else []
+  due = @parcels.swap_remove(@now) else []
+  for parcel in due {
+    // A bundle that's returned never left its sender's load.
+    bundle = @bundles[parcel.id]
+    if not parcel.is_returned and parcel.to != bundle.destination {
+      @loads.add(parcel.to, bundle.size())
+    }
+  }
+
+  due
 }
 
 pub fn Network.create(
@@ -255,6 +282,7 @@ pub fn Network.create(
 
   if @bundles.has(id) { fail Refusal.id_taken }
   @bundles[id] = Bundle { source, destination, created: @now, given_size: size, due: @now }
+  @loads.add(source, @bundles[id].size())
 }
 
 // Puts the bundle on the link to `to`. If that's closed or full, `from` gets it back at the next
@@ -292,6 +320,7 @@ pub fn Network.send(edit self, from: Name, id: Name, to: Name, payload: Str) {
   if link is some(contact) and not is_full {
     bundle.due = @now + contact.delay
     bundle.hops.push(Hop { from, to, sent: @now, arrives: bundle.due })
+    @loads.add(from, -bundle.size())
   } else {
     bundle.due = @now + 1
     bundle.return_count += 1
@@ -324,6 +353,26 @@ pub fn Network.drop(edit self, node: Name, id: Name, reason: Str) {
   edit bundle = @bundles.get(id) else fail Refusal.not_held
   if not bundle.is_in_hand(node, @now) { fail Refusal.not_held }
   bundle.drop = Drop { tick: @now, reason }
+  @loads.add(node, -bundle.size())
+}
+
+pub data Overload { load: i128, storage: ByteCount }
+
+// Whether the node holds more than its storage.
+pub spec fn is_overloaded(node: Node, network: Network) -> Bool {
+  node.storage is some(storage) and load_of(network.bundles, node.name, network.now) > storage
+}
+
+pub fn Network.overload(self, node: Node) -> Overload? {
+  proved require @plan.nodes.has(node)
+  claim (result is not none) == is_overloaded(node, self)
+  claim if result is some(overload) {
+    overload.load == load_of(@bundles, node.name, @now) and overload.storage == node.storage
+  }
+
+  storage = try node.storage
+  load = @loads.current[node.name]
+  if load > storage { Overload { load, storage } } else { none }
 }
 
 // A rehearsal that reaches its last tick leaves no bundle on a link.

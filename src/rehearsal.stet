@@ -4,13 +4,13 @@ part proofs/rehearsal
 import children { Children }
 import exec { ExitStatus }
 import ./fleet { Fleet, was_canceled }
-import ./network { Network, Parcel, due_at, loses_nothing }
+import ./network { Network, Overload, Parcel, due_at, is_overloaded, load_of, loses_nothing }
 import ./plan { Name, Node, Plan }
 import ./protocol { Ack, Refused, hands_over, has_open_links }
 import ./round { Problem, Round }
 
 // What a node did that stopped the rehearsal.
-pub type Fault = bad_answer(Name, Problem) | bad_request(Name, Refused)
+pub type Fault = bad_answer(Name, Problem) | bad_request(Name, Refused) | overloaded(Name, Overload)
 
 // A node that acknowledged every tick, and then didn't exit cleanly.
 pub data BadExit { node: Name, status: ExitStatus }
@@ -91,15 +91,36 @@ spec fn sends_were_handed_over(network: Network) -> Bool {
 }
 
 // Whether the node that the fault names really did that.
-spec fn is_deserved(fault: Fault, plan: Plan, round: Round) -> Bool {
+spec fn is_deserved(fault: Fault, network: Network, round: Round) -> Bool {
   match fault {
     :bad_answer(name, problem) => any node, answer in round.answers {
-      plan.nodes.get(node)?.name == name and answer.problem == problem
+      network.plan.nodes.get(node)?.name == name and answer.problem == problem
     }
     :bad_request(name, refused) => any Ack.apply(_, node, _) returned refusals {
       node == name and refusals.has(refused)
     }
+    :overloaded(name, overload) => any at, answer in round.answers {
+      network.plan.nodes.get(at) is some(node)
+        and node.name == name
+        and answer.ack is not none
+        and node.storage == overload.storage
+        and overload.load == load_of(network.bundles, name, network.now)
+        and overload.load > overload.storage
+    }
   }
+}
+
+// Whether each node that acknowledged, and holds more than its storage, is among the faults.
+spec fn lists_overloads(round: Round, network: Network, faults: [Fault]) -> Bool {
+  every at, node in network.plan.nodes {
+    if round.answers.get(at)?.ack is not none and is_overloaded(node, network) {
+      any fault in faults { fault is :overloaded(name, _) and name == node.name }
+    }
+  }
+}
+
+spec fn is_within_storage(network: Network) -> Bool {
+  every node in network.plan.nodes { not is_overloaded(node, network) }
 }
 
 spec fn Ending.faults(self) -> [Fault] {
@@ -136,16 +157,17 @@ fn play(plan: Plan, edit fleet: Fleet, deadline: Duration) -> Outcome {
     result.network.now == plan.last_tick() and is_acknowledged_by(plan.nodes.size, plan.last_tick())
   }
 
-  // Once a node has acknowledged the last tick, only its requests can be held against it.
+  // Once a node has acknowledged the last tick, only its requests and load can be held against it.
   claim every Fleet.collect(_, _, _, _) returned round {
     round.tick != plan.last_tick()
       or every answer in round.answers { answer.ack is none or answer.problem is none }
   }
 
-  // If every node acknowledges the last tick, the rehearsal finishes unless a request is refused.
+  // If every node acknowledges the last tick, the rehearsal finishes unless a request is refused or
+  // a load is above its storage.
   claim if is_acknowledged_by(plan.nodes.size, plan.last_tick()) {
     result.ending is not :interrupted
-      and every fault in result.ending.faults() { fault is :bad_request(_, _) }
+      and every fault in result.ending.faults() { fault is :bad_request(_, _) | :overloaded(_, _) }
   }
 
   // At no earlier tick is what follows an acknowledgement ignored.
@@ -183,11 +205,19 @@ fn play(plan: Plan, edit fleet: Fleet, deadline: Duration) -> Outcome {
     every refused in refusals { result.ending.faults().has(:bad_request(node, refused)) }
   }
 
+  // A rehearsal never goes on, or finishes, with a node's load above its storage.
+  claim before Network.advance(state) { is_within_storage(state) }
+  claim if result.ending is :finished(_) { is_within_storage(result.network) }
+
+  // A node that acknowledges a tick, and is then above its storage, is named.
+  claim last Fleet.collect returned round
+    and lists_overloads(round, result.network, result.ending.faults())
+
   // Only a fault or a cancellation ends a rehearsal early, and no other node is blamed.
   claim if result.ending is :stopped(faults) {
     not faults.is_empty()
       and last Fleet.collect returned round
-      and every fault in faults { is_deserved(fault, plan, round) }
+      and every fault in faults { is_deserved(fault, result.network, round) }
   }
 
   claim if result.ending is :interrupted { was_canceled() }
@@ -252,7 +282,8 @@ fn carry_out(round: Round, edit network: Network) -> List<Fault> {
   }
 
   claim accounts_for(round, network, result)
-  claim every fault in result { is_deserved(fault, network.plan, round) }
+  claim every fault in result { is_deserved(fault, network, round) }
+  claim lists_overloads(round, network, result)
   claim every Ack.apply(_, _, _) returned refusals { refusals.is_empty() or not result.is_empty() }
   claim every Ack.apply(_, node, _) returned refusals {
     every refused in refusals { result.has(:bad_request(node, refused)) }
@@ -282,6 +313,12 @@ fn carry_out(round: Round, edit network: Network) -> List<Fault> {
     }
 
     if answer.problem is some(problem) { faults.push(:bad_answer(name, problem)) }
+
+    // This is the load that the node ends the tick with, as nothing that's sent now arrives now.
+    if answer.ack is not none and network.overload(network.plan.nodes[node]) is some(overload) {
+      faults.push(:overloaded(name, overload))
+    }
+
     prove every done in 0..node {
       if round.answers[done].ack is some(ack) {
         is_accounted_for(ack, network.plan.nodes[done].name, network, faults)

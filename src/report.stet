@@ -2,7 +2,7 @@
 import exec { ExitStatus }
 import printf
 import unicode
-import ./network { Bundle, Fate, Network, is_delivered_at }
+import ./network { Bundle, Fate, Network, Overload, is_delivered_at }
 import ./plan { Name, Tick }
 import ./protocol { Refused }
 import ./rehearsal { Fault, Outcome }
@@ -94,6 +94,8 @@ fn describe_fault(fault: Fault) -> Text {
 
       "{node} tried to {verb} bundle {id}, but {reason}"
     }
+    :overloaded(node, Overload { load, storage }) =>
+      "{node} holds {load} bytes, but has storage for {storage}"
   }
 }
 
