@@ -313,7 +313,17 @@ fn RandomNodes.load(self, node: Str, requests: [Request], tick: Int) -> Int {
 // The tables and the totals.
 fn RandomNodes.table_lines(self, now: Int, heard: [Text]) -> List<Text> {
   requests = @requests_until(now, heard)
-  @bundle_lines(requests, now) + @link_lines(requests)
+  @bundle_lines(requests, now) + @link_lines(requests) + @storage_lines(requests, now)
+}
+
+fn RandomNodes.storage_lines(self, requests: [Request], now: Int) -> List<Text> {
+  rows = @storage.map((node, bytes) => {
+    loads = List.filled_by(now + 1, tick => @load(node, requests, tick))
+    peak = loads.max() else panic("there's a tick 0")
+    "{node} {bytes} {peak} {loads.find(peak) else panic("it's one of them")}"
+  })
+
+  if rows.is_empty() { [] } else { ["", "NODE STORAGE PEAK AT"] + rows }
 }
 
 fn RandomNodes.link_lines(self, requests: [Request]) -> List<Text> {

@@ -246,6 +246,7 @@ pub fn Network.advance(edit self) -> List<Parcel> {
   claim result == due_at(old @parcels, @now) and are_due(result, self)
 
   @traffic.end_tick()
+  @loads.end_tick(@now)
   @now += 1
   @timetable.advance()
   @open = @timetable.open_contacts()

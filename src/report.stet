@@ -17,14 +17,20 @@ const bundle_headings: List<Text> = [
 ]
 
 const link_headings: List<Text> = ["FROM", "TO", "TICKS", "RATE", "CARRIED", "USED", "FULL"]
+const storage_headings: List<Text> = ["NODE", "STORAGE", "PEAK", "AT"]
 
 pub fn text(outcome: Outcome) -> Text {
-  // However the rehearsal ended, the report ends with its bundles and then its links.
-  claim result.ends_with(bundle_section(outcome.network) + link_section(outcome.network))
+  // However the rehearsal ended, the report ends with its bundles, its links and its storage.
+  claim result.ends_with(
+    bundle_section(outcome.network)
+      + link_section(outcome.network)
+      + storage_section(outcome.network)
+  )
 
   var report = ""
   for line in ending_lines(outcome) { report.add("{printf.replace_control_chars(line)}\n") }
-  report + bundle_section(outcome.network) + link_section(outcome.network)
+  network = outcome.network
+  report + bundle_section(network) + link_section(network) + storage_section(network)
 }
 
 fn bundle_section(network: Network) -> Text {
@@ -65,6 +71,17 @@ fn link_section(network: Network) -> Text {
   }
 
   table_section(link_headings, rows)
+}
+
+fn storage_section(network: Network) -> Text {
+  var rows = List<List<Text>>()
+  for node in network.plan.nodes {
+    storage = node.storage else continue
+    peak = network.loads.peak(node.name, network.now)
+    rows.push([node.name, "{storage}", "{peak.load}", "{peak.tick}"])
+  }
+
+  table_section(storage_headings, rows)
 }
 
 // A table after a blank line, or nothing if it has no rows.
