@@ -17,7 +17,7 @@ That example needs Python 3, and prints:
     Bundles: 4 created, 2 delivered, 1 held, 1 dropped
     Delivery time in ticks: shortest 12, mean 13.5, longest 15
 
-TOOK is the ticks from creation to delivery, RETURNS counts sends over a closed link, and `[2-3]` is a hop that was sent at tick 2 and arrives at tick 3.
+TOOK is the ticks from creation to delivery, RETURNS counts sends over a closed or full link, and `[2-3]` is a hop that was sent at tick 2 and arrives at tick 3.
 
 `--deadline 500ms` sets the real time that the nodes have to acknowledge each tick. It's 10s by default, and at tick 0 it includes their start-up. The exit code is 0 if the rehearsal finished, 1 if a node stopped it, 2 if the plan or an option is wrong, and 3 if the report couldn't be written. After Ctrl-C, the nodes are stopped and the report covers the ticks so far.
 
@@ -55,7 +55,50 @@ A node can log to standard error, which is the harness's own. **What a node star
 
     node sat sh -c 'exec python3 examples/router.py 2> sat.log'
 
-[examples/router.py](examples/router.py) is a whole node.
+[examples/router.py](examples/router.py) is a whole node, which keeps within rates and storage.
+
+## Congestion
+Bundles can have sizes, contacts can have rates, and nodes can have storage. Each is a whole number of bytes from 1 to 1,000,000,000,000, written without commas. This is examples/congested.plan:
+
+    # Oslo has more to send than its link carries in a tick, and more than the satellite can store.
+    node oslo  python3 examples/router.py --via sat --size 600 --send 0 perth 30 --send 0 perth 30 --send 0 perth 30
+    node sat   python3 examples/router.py
+    node perth python3 examples/router.py
+
+    contact oslo sat  from 2  to 4  delay 1 rate 1000
+    contact sat perth from 10 to 12 delay 2 rate 800
+    storage sat 1500
+
+It prints:
+
+    The rehearsal finished at tick 14.
+
+    BUNDLE  SOURCE  DESTINATION  CREATED  FATE                 TOOK  RETURNS  ROUTE
+    oslo-1  oslo    perth        0        delivered at 12      12    0        oslo [2-3] sat [10-12] perth
+    oslo-2  oslo    perth        0        delivered at 13      13    0        oslo [3-4] sat [11-13] perth
+    oslo-3  oslo    perth        0        dropped by sat at 5  -     0        oslo [4-5] sat (no room)
+
+    Bundles: 3 created, 2 delivered, 0 held, 1 dropped
+    Delivery time in ticks: shortest 12, mean 12.5, longest 13
+
+    FROM   TO     TICKS  RATE  CARRIED  USED  FULL
+    oslo   sat    2-4    1000  1800     60%   0
+    sat    oslo   2-4    1000  0        0%    0
+    sat    perth  10-12  800   1200     50%   0
+    perth  sat    10-12  800   0        0%    0
+
+    NODE  STORAGE  PEAK  AT
+    sat   1500     1200  4
+
+**Sizes.** A `create` entry may give `"size":600`, which the bundle's `arrived` entries then have too. It's 1 by default, and never changes. Payloads don't count.
+
+**Rates.** Each direction of a contact carries at most its rate in each tick, and unused room isn't saved. Its `links` entries have `"rate":1000`. A contact without a rate is unlimited. Sends are taken in the order listed. One that doesn't fit comes back as from a closed link, but its `returned` entry also has `"full":true`, which has to be left out when it's sent again. It uses no room, so a later, smaller one may still cross. The harness never queues or splits a bundle, so one that's larger than the rate can't cross that contact.
+
+**Storage.** A node may have one `storage` line, anywhere in the plan, and each of its messages then has `"storage":1500`. Other nodes are unlimited. Its load is the total size of the bundles that it holds at the end of a tick, including those on their way back to it. Arrivals and creates are never refused for lack of room, so the node has that tick's answer to send or drop the excess. If it acknowledges a tick, even the last, and its load is then above its storage, the rehearsal stops with exit code 1:
+
+    Node sat holds 1800 bytes, but has storage for 1500.
+
+**The last two tables** have each contact with a rate and each node with storage, however the rehearsal ends. CARRIED is the bytes put on the link, and USED is that as a percentage of the rate times all the contact's ticks, rounded down. FULL counts the sends that didn't fit. PEAK is the node's highest load, and AT is the first tick with that load.
 
 ## What's proved, and what's tested
 Proved, for every plan and whatever the nodes answer:

@@ -28,7 +28,7 @@ expect_text err 'no such file or folder'
 expect_exit 0 "$PROGRAM" --help
 expect_text out usage
 
-# The example in README.md.
+# The examples in README.md.
 ln -s "$(dirname "$0")/../examples" examples
 expect_exit 0 "$PROGRAM" examples/relay.plan
 diff - out <<'END'
@@ -42,6 +42,28 @@ perth-2  perth   oslo         13       held by perth        -     0        perth
 
 Bundles: 4 created, 2 delivered, 1 held, 1 dropped
 Delivery time in ticks: shortest 12, mean 13.5, longest 15
+END
+
+expect_exit 0 "$PROGRAM" examples/congested.plan
+diff - out <<'END'
+The rehearsal finished at tick 14.
+
+BUNDLE  SOURCE  DESTINATION  CREATED  FATE                 TOOK  RETURNS  ROUTE
+oslo-1  oslo    perth        0        delivered at 12      12    0        oslo [2-3] sat [10-12] perth
+oslo-2  oslo    perth        0        delivered at 13      13    0        oslo [3-4] sat [11-13] perth
+oslo-3  oslo    perth        0        dropped by sat at 5  -     0        oslo [4-5] sat (no room)
+
+Bundles: 3 created, 2 delivered, 0 held, 1 dropped
+Delivery time in ticks: shortest 12, mean 12.5, longest 13
+
+FROM   TO     TICKS  RATE  CARRIED  USED  FULL
+oslo   sat    2-4    1000  1800     60%   0
+sat    oslo   2-4    1000  0        0%    0
+sat    perth  10-12  800   1200     50%   0
+perth  sat    10-12  800   0        0%    0
+
+NODE  STORAGE  PEAK  AT
+sat   1500     1200  4
 END
 
 # It acknowledges tick 0, and then hangs, in a process of its own that ignores SIGTERM.
