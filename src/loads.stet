@@ -18,8 +18,19 @@ pub fn Loads.new(nodes: [Node]) -> Loads {
   Loads { current: Map.of(limited, node => (node.name, i128(0))), earlier_peaks: Map() }
 }
 
+pub spec fn differ_only_for(node: Name, before: Loads, after: Loads) -> Bool {
+  every other: Name {
+    other == node or after.current.get(other) == before.current.get(other)
+  }
+}
+
 // `bytes` is negative for a bundle that leaves. A node without storage isn't followed.
 pub fn Loads.add(edit self, node: Name, bytes: Int) {
+  claim every name: Name { @current.has(name) == (old @current).has(name) }
+  claim every name, load in @current {
+    load == (old @current)[name] + if name == node { bytes } else { 0 }
+  }
+
   if edit @current.get(node) is some(load) { load += bytes }
 }
 

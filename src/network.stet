@@ -1,5 +1,7 @@
 // The virtual clock, the links that are open, and where every bundle is.
-import ./loads { Loads }
+part proofs/network
+
+import ./loads { Loads, differ_only_for }
 import ./plan { ByteCount, Contact, Name, Node, Plan, Tick, has_node }
 import ./timetable { Timetable }
 import ./traffic { Traffic }
@@ -164,7 +166,14 @@ pub type Network {
 
   // A bundle only crosses a contact that was open when it was sent, and takes that contact's delay.
   claim every _, bundle in @bundles {
-    every hop in bundle.hops { follows_plan(hop, @plan) and hop.sent <= @now }
+    every hop in bundle.hops { follows_plan(hop, @plan) }
+  }
+
+  // No hop is in the future, and a bundle that's on a link is due when it gets to the other end.
+  claim every _, bundle in @bundles {
+    every hop in bundle.hops {
+      hop.sent <= @now and (hop.arrives <= @now or hop.arrives == bundle.due)
+    }
   }
 
   // No link ever carries more than its rate.
@@ -251,15 +260,33 @@ pub fn Network.advance(edit self) -> List<Parcel> {
   @timetable.advance()
   @open = @timetable.open_contacts()
   due = @parcels.swap_remove(@now) else []
-  for parcel in due {
-    // A bundle that's returned never left its sender's load.
-    bundle = @bundles[parcel.id]
-    if not parcel.is_returned and parcel.to != bundle.destination {
-      @loads.add(parcel.to, bundle.size())
-    }
+  add_arrivals(edit @loads, due, @bundles)
+  prove every node, load in @loads.current { load == load_of(@bundles, node, @now) } by {
+    only_parcels_change_loads(old self, due, node)
   }
 
   due
+}
+
+fn add_arrivals(edit loads: Loads, parcels: [Parcel], bundles: Map<Name, Bundle>) {
+  claim every node: Name { loads.current.has(node) == (old loads).current.has(node) }
+  claim every node, load in loads.current {
+    load == (old loads).current[node] + parcels.sum(parcel => bytes_brought(parcel, bundles, node))
+  }
+
+  for at, parcel in parcels {
+    invariant every node: Name { loads.current.has(node) == (old loads).current.has(node) }
+    invariant every node, load in loads.current {
+      load
+        == (old loads).current[node] + parcels[..at].sum(each => bytes_brought(each, bundles, node))
+    }
+
+    // A bundle that's returned never left its sender's load.
+    bundle = bundles[parcel.id]
+    if not parcel.is_returned and parcel.to != bundle.destination {
+      loads.add(parcel.to, bundle.size())
+    }
+  }
 }
 
 pub fn Network.create(
@@ -281,9 +308,37 @@ pub fn Network.create(
     other == id or @bundles.get(other) == (old @bundles).get(other)
   }
 
+  claim differ_only_for(source, old @loads, @loads)
+
   if @bundles.has(id) { fail Refusal.id_taken }
   @bundles[id] = Bundle { source, destination, created: @now, given_size: size, due: @now }
   @loads.add(source, @bundles[id].size())
+}
+
+// The bundle crosses the link if any contact allows that and it fits the room that's left, and
+// otherwise comes back at the next tick.
+pub spec fn is_sent(
+  from: Name,
+  id: Name,
+  to: Name,
+  payload: Str,
+  before: Network,
+  after: Network,
+) -> Bool {
+  now = before.now
+  held = before.bundles.get(id) else return false
+  sent = after.bundles.get(id) else return false
+  is_full = lacks_room(before, from, to, now, held.size())
+  delay = if is_full { none } else { before.plan.delay(from, to, now) }
+  parcel = Parcel { id, from, to, payload, is_returned: delay is none, is_full }
+  sent.due == now + (delay else 1)
+    and due_at(after.parcels, sent.due).last() == parcel
+    and if delay is none {
+      sent.hops == held.hops and sent.return_count == held.return_count + 1
+    } else {
+      sent.hops == held.hops + [Hop { from, to, sent: now, arrives: sent.due }]
+        and sent.return_count == held.return_count
+    }
 }
 
 // Puts the bundle on the link to `to`. If that's closed or full, `from` gets it back at the next
@@ -295,23 +350,8 @@ pub fn Network.send(edit self, from: Name, id: Name, to: Name, payload: Str) {
     other == id or @bundles.get(other) == (old @bundles).get(other)
   }
 
-  // It crosses the link if any contact allows that and it fits the room that's left, and otherwise
-  // comes back at the next tick.
-  claim if succeeds {
-    before = (old @bundles)[id]
-    after = @bundles[id]
-    is_full = lacks_room(old self, from, to, @now, before.size())
-    delay = if is_full { none } else { @plan.delay(from, to, @now) }
-    parcel = Parcel { id, from, to, payload, is_returned: delay is none, is_full }
-    after.due == @now + (delay else 1)
-      and due_at(@parcels, after.due).last() == parcel
-      and if delay is none {
-        after.hops == before.hops and after.return_count == before.return_count + 1
-      } else {
-        after.hops == before.hops + [Hop { from, to, sent: @now, arrives: after.due }]
-          and after.return_count == before.return_count
-      }
-  }
+  claim if succeeds { is_sent(from, id, to, payload, old self, self) }
+  claim differ_only_for(from, old @loads, @loads)
 
   edit bundle = @bundles.get(id) else fail Refusal.not_held
   if not bundle.is_in_hand(from, @now) { fail Refusal.not_held }
@@ -332,6 +372,32 @@ pub fn Network.send(edit self, from: Name, id: Name, to: Name, payload: Str) {
   spec queued = parcel
   @parcels.get_or_insert(bundle.due, []).push(parcel)
 
+  // Only the sender's load changes, and only if the bundle leaves.
+  spec earlier = (old @bundles)[id]
+  prove every node: Name {
+    bytes_held(earlier, node, @now) == if node == from { earlier.size() } else { 0 }
+  }
+
+  prove every node: Name {
+    bytes_held(@bundles[id], node, @now)
+      == if node == from and queued.is_returned { earlier.size() } else { 0 }
+  }
+
+  prove every node: Name {
+    load_of(@bundles, node, @now)
+      == load_of(old @bundles, node, @now)
+        - if node == from and not queued.is_returned { earlier.size() } else { 0 }
+  }
+
+  prove every node, load in @loads.current {
+    (old @loads).current.has(node)
+      and load
+        == (old @loads).current[node]
+          - if node == from and not queued.is_returned { earlier.size() } else { 0 }
+  }
+
+  prove every node, load in @loads.current { load == load_of(@bundles, node, @now) }
+
   // The bundle was in no parcel before, and no other bundle is in this one.
   prove due_at(old @parcels, due).count(each => each.id == id) == 0
   prove due_at(@parcels, due) == due_at(old @parcels, due) + [queued]
@@ -350,6 +416,8 @@ pub fn Network.drop(edit self, node: Name, id: Name, reason: Str) {
   claim every other: Name {
     other == id or @bundles.get(other) == (old @bundles).get(other)
   }
+
+  claim differ_only_for(node, old @loads, @loads)
 
   edit bundle = @bundles.get(id) else fail Refusal.not_held
   if not bundle.is_in_hand(node, @now) { fail Refusal.not_held }

@@ -2,9 +2,10 @@
 part messages, requests, proofs/protocol
 
 import json { Json }
+import ./loads { differ_only_for }
 import ./network {
-  Bundle, Network, Parcel, Refusal, are_due, due_at, ends_at, lacks_room, loses_nothing, may_use,
-  recipient,
+  Bundle, Network, Parcel, Refusal, are_due, due_at, ends_at, is_sent, lacks_room, loses_nothing,
+  may_use, recipient,
 }
 import ./plan { ByteCount, Contact, Name, Plan, Tick, can_talk, has_node }
 

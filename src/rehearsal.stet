@@ -5,9 +5,9 @@ import children { Children }
 import exec { ExitStatus }
 import ./fleet { Fleet, was_canceled }
 import ./network { Network, Overload, Parcel, due_at, is_overloaded, load_of, loses_nothing }
-import ./plan { Name, Node, Plan }
+import ./plan { Name, Node, Plan, has_node }
 import ./protocol { Ack, Refused, hands_over, has_open_links }
-import ./round { Problem, Round }
+import ./round { Answer, Problem, Round }
 
 // What a node did that stopped the rehearsal.
 pub type Fault = bad_answer(Name, Problem) | bad_request(Name, Refused) | overloaded(Name, Overload)
@@ -111,9 +111,9 @@ spec fn is_deserved(fault: Fault, network: Network, round: Round) -> Bool {
 }
 
 // Whether each node that acknowledged, and holds more than its storage, is among the faults.
-spec fn lists_overloads(round: Round, network: Network, faults: [Fault]) -> Bool {
+spec fn lists_overloads(answers: [Answer], network: Network, faults: [Fault]) -> Bool {
   every at, node in network.plan.nodes {
-    if round.answers.get(at)?.ack is not none and is_overloaded(node, network) {
+    if answers.get(at)?.ack is not none and is_overloaded(node, network) {
       any fault in faults { fault is :overloaded(name, _) and name == node.name }
     }
   }
@@ -211,7 +211,7 @@ fn play(plan: Plan, edit fleet: Fleet, deadline: Duration) -> Outcome {
 
   // A node that acknowledges a tick, and is then above its storage, is named.
   claim last Fleet.collect returned round
-    and lists_overloads(round, result.network, result.ending.faults())
+    and lists_overloads(round.answers, result.network, result.ending.faults())
 
   // Only a fault or a cancellation ends a rehearsal early, and no other node is blamed.
   claim if result.ending is :stopped(faults) {
@@ -248,6 +248,8 @@ fn play(plan: Plan, edit fleet: Fleet, deadline: Duration) -> Outcome {
     }
 
     prove every parcel in parcels { was_handed_over(parcel, network.now) }
+    prove sends_were_handed_over(network)
+    prove last protocol.tick_messages(state, _) returned _ and identical(state, network)
     is_last = network.now == last_tick
     round = fleet.collect(network.now, deadline, is_last)
     spec before = network
@@ -283,7 +285,7 @@ fn carry_out(round: Round, edit network: Network) -> List<Fault> {
 
   claim accounts_for(round, network, result)
   claim every fault in result { is_deserved(fault, network, round) }
-  claim lists_overloads(round, network, result)
+  claim lists_overloads(round.answers, network, result)
   claim every Ack.apply(_, _, _) returned refusals { refusals.is_empty() or not result.is_empty() }
   claim every Ack.apply(_, node, _) returned refusals {
     every refused in refusals { result.has(:bad_request(node, refused)) }
@@ -304,6 +306,13 @@ fn carry_out(round: Round, edit network: Network) -> List<Fault> {
       }
     }
 
+    invariant every fault in faults { is_deserved(fault, network, round) }
+    invariant every fault in faults {
+      if fault is :overloaded(name, _) { has_node(network.plan.nodes[..node], name) }
+    }
+
+    invariant lists_overloads(round.answers[..node], network, faults)
+
     spec before = network
     spec earlier = faults
     name = network.plan.nodes[node].name
@@ -311,6 +320,15 @@ fn carry_out(round: Round, edit network: Network) -> List<Fault> {
       faults.append(ack.apply(name, edit network).map(refused => :bad_request(name, refused)))
       prove is_accounted_for(ack, name, network, faults)
     }
+
+    prove every done in network.plan.nodes[..node] {
+      done.storage is none
+        or load_of(network.bundles, done.name, network.now)
+          == load_of(before.bundles, done.name, before.now)
+    }
+
+    prove every fault in faults { is_deserved(fault, network, round) }
+    prove lists_overloads(round.answers[..node], network, faults)
 
     if answer.problem is some(problem) { faults.push(:bad_answer(name, problem)) }
 

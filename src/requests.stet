@@ -109,8 +109,12 @@ pub fn Ack.apply(self, node: Name, edit network: Network) -> List<Refused> {
     may_use(node, bundle, network.now) or network.bundles.get(id) == bundle
   }
 
+  // Nor can it change another node's load in this tick.
+  claim differ_only_for(node, (old network).loads, network.loads)
+
   var refused = List<Refused>()
   for at, Create { id, destination, size } in @create {
+    invariant differ_only_for(node, (old network).loads, network.loads)
     invariant every create in @create[..at] {
       create.is_done(node, network.now, network) or refused.has(create.refused())
     }
@@ -122,6 +126,7 @@ pub fn Ack.apply(self, node: Name, edit network: Network) -> List<Refused> {
 
   spec created = network
   for at, Send { id, to, payload } in @send {
+    invariant differ_only_for(node, (old network).loads, network.loads)
     invariant loses_nothing(created, network) and network.now == created.now
     invariant every create in @create {
       create.is_done(node, network.now, network) or refused.has(create.refused())
@@ -137,11 +142,18 @@ pub fn Ack.apply(self, node: Name, edit network: Network) -> List<Refused> {
     }
 
     prove loses_nothing(before, network)
+    prove if before.bundles.get(id) is some(bundle) and may_use(node, bundle, network.now) {
+      @send[at].is_done(node, network.now, network)
+    } by {
+      send_is_done(@send[at], node, before, network)
+    }
+
     prove @send[at].is_done(node, network.now, network) or refused.has(@send[at].refused())
   }
 
   spec sent = network
   for at, Drop { id, reason } in @drop {
+    invariant differ_only_for(node, (old network).loads, network.loads)
     invariant loses_nothing(sent, network) and network.now == sent.now
     invariant every create in @create {
       create.is_done(node, network.now, network) or refused.has(create.refused())

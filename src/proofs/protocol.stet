@@ -40,3 +40,18 @@ pub proof fn send_stays_done(send: Send, node: Name, tick: Int, before: Network,
 
   claim if send.is_done(node, tick, before) { send.is_done(node, tick, after) }
 }
+
+proof fn send_is_done(send: Send, node: Name, before: Network, after: Network) {
+  require loses_nothing(before, after) and after.now == before.now
+  require before.bundles.get(send.id) is some(bundle) and may_use(node, bundle, before.now)
+  require is_sent(node, send.id, send.to, send.payload, before, after)
+  claim send.is_done(node, after.now, after)
+
+  bundle = before.bundles[send.id]
+  prove every hop in bundle.hops { hop.sent < after.now }
+  prove send.is_full(node, after.now, after)
+    == lacks_room(before, node, send.to, after.now, bundle.size())
+  prove send.due(node, after.now, after) == after.bundles[send.id].due
+  prove due_at(after.parcels, after.bundles[send.id].due).last()
+    == send.parcel(node, after.now, after)
+}
