@@ -274,12 +274,8 @@ fn add_arrivals(edit loads: Loads, parcels: [Parcel], bundles: Map<Name, Bundle>
     load == (old loads).current[node] + parcels.sum(parcel => bytes_brought(parcel, bundles, node))
   }
 
-  for at, parcel in parcels {
+  for parcel in parcels {
     invariant every node: Name { loads.current.has(node) == (old loads).current.has(node) }
-    invariant every node, load in loads.current {
-      load
-        == (old loads).current[node] + parcels[..at].sum(each => bytes_brought(each, bundles, node))
-    }
 
     // A bundle that's returned never left its sender's load.
     bundle = bundles[parcel.id]

@@ -37,8 +37,6 @@ proof fn parcels_add_up(parcels: [Parcel], bundles: Map<Name, Bundle>, node: Nam
 
   last = parcels.last() else return
   earlier = parcels[..parcels.size - 1]
-  prove parcels == earlier + [last]
-  prove every parcel in earlier { parcel.id != last.id }
   parcels_add_up(earlier, bundles, node, now)
   at = bundles.position(last.id) else return
   sum_differs_at(
