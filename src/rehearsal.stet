@@ -226,6 +226,8 @@ fn play(plan: Plan, edit fleet: Fleet, deadline: Duration) -> Outcome {
   var network = Network.new(plan), due = List<Parcel>()
   loop {
     invariant network.now == 0 or is_acknowledged_by(plan.nodes.size, network.now - 1)
+    invariant network.now <= last_tick
+    invariant every Fleet.collect(_, _, _, _) returned round { round.tick < network.now }
     invariant every Fleet.collect(_, _, _, _) returned round { round.is_acknowledged() }
     invariant every Fleet.collect(_, _, _, _) returned round { accounts_for(round, network, []) }
     invariant every Ack.apply(_, _, _) returned refusals { refusals.is_empty() }
@@ -255,6 +257,17 @@ fn play(plan: Plan, edit fleet: Fleet, deadline: Duration) -> Outcome {
     spec before = network
     faults = carry_out(round, edit network)
     proof rounds_stay_accounted_for(before, network, faults)
+
+    // Only this round can be the one in which every node acknowledged the last tick.
+    prove if is_acknowledged_by(plan.nodes.size, last_tick) {
+      is_last and every answer in round.answers { answer.ack is not none }
+    }
+
+    prove if is_acknowledged_by(plan.nodes.size, last_tick) { round.is_acknowledged() }
+    prove if round.is_acknowledged() {
+      every fault in faults { fault is not :bad_answer(_, _) }
+    }
+
     if not faults.is_empty() { return Outcome { ending: :stopped(faults), network } }
     if not round.is_acknowledged() { return Outcome { ending: :interrupted, network } }
     if is_last {
