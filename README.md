@@ -28,7 +28,7 @@ TOOK is the ticks from creation to delivery, RETURNS counts sends over a closed 
 
     contact oslo sat from 2 to 4 delay 1
 
-A contact works both ways, and includes its first and last ticks. Two contacts for one pair of nodes can't overlap. The clock runs from tick 0 to the latest tick at which a bundle could arrive, which here is 5.
+A contact works both ways, and includes its first and last ticks. Two contacts for one pair of nodes can't overlap. A plan may also give [rates and storage](#congestion). The clock runs from tick 0 to the latest tick at which a bundle could arrive, which here is 5.
 
 Words are quoted as in a shell, but nothing is expanded. Programs start in the current folder with your rights, so **trust a plan as you would a script.**
 
@@ -42,14 +42,14 @@ It answers with one line on standard output, and flushes it. Only `ack` is requi
     {"ack":3,"create":[{"id":"sat-1","destination":"oslo"}],"send":[{"id":"sat-1","to":"oslo","payload":"33"}],"drop":[{"id":"oslo-1","reason":"expired"}]}
 
 - `create` makes a bundle, which the node then holds. Its id is one word that no node has used, so begin it with the node's name.
-- `send` hands over a bundle that the node holds, with any text as its `payload`. It's in the neighbor's `arrived` the link's delay later. If the link is closed, the same entry is in the sender's `returned` at the next tick, and the sender can't send or drop it before then.
+- `send` hands over a bundle that the node holds, with any text as its `payload`. It's in the neighbor's `arrived` the link's delay later. If the link is closed or full, the same entry is in the sender's `returned` at the next tick, and the sender can't send or drop it before then.
 - `drop` gives up a bundle that the node holds, with an optional `reason`.
 
 A bundle is delivered when it arrives at its destination, and goes no further. It has arrived once it's in a node's message, even if that node has exited or fails in that tick.
 
 A node should exit when its input ends. Whatever it prints after its own acknowledgement of the last tick, such as a summary, is ignored, however long it is and even if other nodes are still working. If it then fails, or hasn't exited within the deadline's time of the last tick's end, the report notes that under "After that", and the exit code is still 0.
 
-Up to that acknowledgement, the rehearsal stops, and the report names the node, if it misses the deadline, exits early, prints anything else on standard output, reuses an id, or sends or drops a bundle that it doesn't hold. It also stops if a line, with its newline, is longer than `--max-answer BYTES`, which is 64,000,000 by default. The harness may hold that much for each node, so lower it for a constellation of hundreds.
+Up to that acknowledgement, the rehearsal stops, and the report names the node, if it misses the deadline, exits early, prints anything else on standard output, reuses an id, sends or drops a bundle that it doesn't hold, or holds more than its storage. It also stops if a line, with its newline, is longer than `--max-answer BYTES`, which is 64,000,000 by default. The harness may hold that much for each node, so lower it for a constellation of hundreds.
 
 A node can log to standard error, which is the harness's own. **What a node started is killed as soon as the node exits,** so a logger such as `2> >(tee log)` can lose a crashing node's last lines. Write the log straight to a file instead:
 
@@ -102,22 +102,26 @@ It prints:
 
 ## What's proved, and what's tested
 Proved, for every plan and whatever the nodes answer:
-- **The plan.** A plan that's accepted has no two contacts that overlap, and each joins two of its nodes. So an open link has one delay, and that's both what a node is told and what its bundle takes.
+- **The plan.** A plan that's accepted has no two contacts that overlap, and each joins two of its nodes. So an open link has one delay and at most one rate, and those are both what a node is told and what its bundles get.
 - **The clock.** Every node is told of every tick, once and in order, until the rehearsal ends. None is told of a tick until every node has acknowledged the one before. A rehearsal only counts as finished once every node has acknowledged its last tick.
-- **Messages.** A node's message has the links that are open for it, and no others. Each bundle that's due is in just one message, the right node's, and no other bundle is in any.
-- **Delays.** A bundle only crosses a contact that was open at the tick it was sent. It's in the neighbor's message, with its payload, exactly the delay later, or back in its sender's at the next tick if the link was closed, unless the clock stops first.
+- **Messages.** A node's message has its storage, if it has any, and the links that are open for it, and no others. Each bundle that's due is in just one message, the right node's, and no other bundle is in any. An arrival has a size just when its create gave one, and it's that size.
+- **Delays.** A bundle only crosses a contact that was open at the tick it was sent. It's in the neighbor's message, with its payload, exactly the delay later, or back in its sender's at the next tick if the link was closed or full, unless the clock stops first.
+- **Rates.** The sizes of the bundles that are put on a link in one tick, in one direction, never add up to more than its rate. A send over an open link comes back, marked as full, just when it doesn't fit what the earlier sends have left.
+- **Storage.** A rehearsal never goes on to another tick, or finishes, with a node's load above its storage. A node is listed among the faults for its load just when it acknowledged the tick and is then above its storage, and the load that's listed is the total size of the bundles that it holds.
 - **Requests.** Each create, send and drop in an acknowledgement is carried out, in the plan's order of nodes, or else stops the rehearsal and is listed as that node's fault. One is refused just when the id is taken, or the node doesn't have the bundle. Nothing else creates, sends or drops one.
 - **No bundle vanishes.** However the rehearsal ends, each bundle that was created is in the final records. Its route is unbroken, a delivery or a drop is final, and none is still on a link at the last tick.
 - **Faults.** Unless the harness is interrupted, a node that doesn't acknowledge a tick stops the rehearsal and is listed among its faults. So does one whose answer is wrong. Only a node with a fault on record is listed, and nothing else ends a rehearsal early.
-- **The last tick.** Once a node has acknowledged it, that acknowledgement is never replaced, and nothing but a refused request in it can be listed as the node's fault. If every node acknowledges it and no request is refused, the rehearsal finishes.
-- **The report.** Its table is made from one row for each bundle, with that bundle's id and fate, and the totals count each bundle under just one fate. The command prints that report or else exits with 3, and exits with 0 after a rehearsal only if it finished.
+- **The last tick.** Once a node has acknowledged it, that acknowledgement is never replaced, and nothing but a refused request in it, or the node's load, can be listed as the node's fault. If every node acknowledges it, no request is refused and no load is above its storage, the rehearsal finishes.
+- **The report.** Its bundle table is made from one row for each bundle, with that bundle's id and fate, and the totals count each bundle under just one fate. The command prints that report or else exits with 3, and exits with 0 after a rehearsal only if it finished.
 
 The proofs stop at the pipes. A node counts as told once its line is queued for it, and as having acknowledged once a line from it has been parsed. They don't rule out a panic, running out of memory, or a wait that never ends. These are only tested:
-- That the plan is read as it was written, and the JSON in both directions.
+- That the plan is read as it was written, and the JSON in both directions. That a bundle's size is 1 by default.
 - The pipes, the limit on a line's length, starting and stopping the processes, noticing that one has exited, and signals.
 - That the deadline is neither early nor late, and that suspending the harness doesn't get a node blamed. It's only proved that nobody is called late before two readings of the clock are that far apart.
 - That what's ignored after a last acknowledgement isn't kept in memory, doesn't keep another node's answer from being read in time, and leaves the whole report as it was.
-- The report's words and layout, including how each fate and total is written, the lines that name the faulty nodes, and its routes and times.
+- The report's words and layout, including how each fate and total is written, the lines that name the faulty nodes and their order, and its routes and times.
+- The tables of links and storage, with all their figures.
+- That messages and reports say nothing of congestion unless there are sizes, rates or storage.
 - That the whole report is the same whichever node answers first. It's only proved that one node's line can't affect another's answer, and that answers are carried out in the plan's order. If a node prints an extra line before its last acknowledgement, the report can depend on when that's read.
 
-Simulated rehearsals run random plans with random routing, with processes that fail, with stalls, and with several nodes that do wrong at once. They check the tick order and count the bundles at every step from the nodes' side, and compare the report with one that's worked out from what the nodes said. The scripts in test/ run real processes.
+Simulated rehearsals run random plans with random sizes, rates, storage and routing, with processes that fail, with stalls, and with several nodes that do wrong at once. They check the tick order and count the bundles at every step from the nodes' side, and compare the report with one that's worked out from what the nodes said. The scripts in test/ run real processes.
