@@ -1,5 +1,8 @@
 # Notes
 
+## Open question
+**What should become of a bundle that's already on a link, and is due while its receiver is offline?** Today it arrives on time, and is delivered or held as usual. An offline node is meant to receive nothing, but losing the bundle or holding it back would break rule 3, and returning it when it's sent would break rule 9 and warn the sender. If it should be lost or wait instead, rule 3 needs that exception.
+
 ## Rules that must always hold
 1. No node is told about tick t+1 until every node has acknowledged tick t.
 2. A bundle only crosses a contact that was open at the tick it was sent. If the link is closed, the sender gets it back.
@@ -12,6 +15,8 @@
 9. No link ever carries more than its rate, and an open link returns only what doesn't fit.
 10. A rehearsal never goes on, or finishes, with a node's load above its storage.
 11. Without sizes, rates or storage, a node's messages and the report say nothing of them.
+12. No bundle is put on a link from or to a node that's offline at that tick.
+13. In a plan without an `offline` line, the contacts alone decide which links are open.
 
 ## Other rules
 - The clock runs on until a bundle sent at the last moment of any contact could arrive. If the rehearsal stops early, a bundle on a link is reported as dropped.
@@ -22,7 +27,9 @@
 - A bundle has arrived once it's in a node's message, even if that node has exited or fails in that tick. It's then delivered, or held by that node if it's a relay.
 - A tick's answers are carried out in the plan's order of nodes. Within an answer, creates come first, then sends, then drops. Bundles that reach a node at one tick are listed in the order they were sent.
 - A node's links are listed in the plan's order of contacts.
-- A bundle that's on a link still arrives if the contact closes meanwhile.
+- A bundle that's on a link still arrives if the contact closes, or either node goes offline, meanwhile. It then counts towards an offline receiver's load like any other.
+- A node that's offline still gets its returned sends back at the next tick.
+- Two contacts for one pair of nodes can't overlap even at ticks when one of the nodes is offline.
 - A bundle uses a link's room only in the tick that it's sent, however long the delay.
 - A bundle counts as CARRIED once it's on the link, even if the clock stops before it arrives. USED counts all of a contact's ticks, even those that the rehearsal didn't reach.
 - A send that's refused, because the node doesn't hold the bundle, uses no room and doesn't count as FULL.
