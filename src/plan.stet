@@ -27,6 +27,9 @@ pub fn Contact.joins(self, one: Str, other: Str) -> Bool {
   (@a == one and @b == other) or (@a == other and @b == one)
 }
 
+// The node is offline at every tick from `first` to `last`, inclusive.
+pub data Outage { node: Name, first: Tick, last: Tick } where first <= last
+
 // The spec's words for an open link. It doesn't call Contact's methods, so it checks those too.
 pub spec fn can_talk(contact: Contact, from: Name, to: Name, tick: Int) -> Bool {
   contact.first <= tick
@@ -46,7 +49,11 @@ pub spec fn has_node(nodes: [Node], name: Name) -> Bool {
 }
 
 // Only `parse` makes a plan, so the rest of the harness can rely on these claims.
-pub type Plan { pub readonly nodes: List<Node>, pub readonly contacts: List<Contact> }
+pub type Plan {
+  pub readonly nodes: List<Node>,
+  pub readonly contacts: List<Contact>,
+  pub readonly outages: List<Outage>,
+}
   claim not @nodes.is_empty() and @nodes.all_distinct(node => node.name)
   claim every contact in @contacts {
     contact.a != contact.b and has_node(@nodes, contact.a) and has_node(@nodes, contact.b)
@@ -93,11 +100,12 @@ pub data InvalidPlan { line: Int?, reason: Text }
 type Mistake { reason: Text }
 
 type NumberedContact { line: Int, contact: Contact }
+type NumberedOutage { line: Int, outage: Outage }
 type StorageLine { line: Int, node: Name, bytes: ByteCount }
 
 pub fn parse(text: Str) -> Plan {
   var nodes = Map<Text, Node>(), contacts = List<NumberedContact>()
-  var storage = List<StorageLine>()
+  var storage = List<StorageLine>(), outages = List<NumberedOutage>()
   for index, source in text.trim_prefix("\u{feff}").lines() {
     invariant every name, node in nodes { node.name == name }
     invariant every each in contacts { each.contact.a != each.contact.b }
@@ -110,8 +118,9 @@ pub fn parse(text: Str) -> Plan {
         "node" => add_node(edit nodes, parse_node(words))
         "contact" => contacts.push(NumberedContact { line, contact: parse_contact(words) })
         "storage" => storage.push(parse_storage(line, words))
+        "offline" => outages.push(NumberedOutage { line, outage: parse_outage(words) })
         else => fail Mistake {
-          reason: "expected a line that begins with `node`, `contact` or `storage`",
+          reason: "expected a line that begins with `node`, `contact`, `storage` or `offline`",
         }
       }
     } catch mistake {
@@ -120,13 +129,18 @@ pub fn parse(text: Str) -> Plan {
   }
 
   set_storage(edit nodes, storage)
+  check_offline_nodes_exist(nodes, outages)
   if nodes.is_empty() {
     fail InvalidPlan { line: none, reason: "the plan has no nodes" }
   }
 
   check_nodes_exist(nodes, contacts)
   check_no_overlap(contacts)
-  Plan { nodes: nodes.values(), contacts: contacts.map(each => each.contact) }
+  Plan {
+    nodes: nodes.values(),
+    contacts: contacts.map(each => each.contact),
+    outages: outages.map(each => each.outage),
+  }
 }
 
 fn add_node(edit nodes: Map<Text, Node>, node: Node) {
@@ -177,6 +191,19 @@ fn parse_storage(line: Int, words: [Text]) -> StorageLine {
   StorageLine { line, node: parse_name(node), bytes: parse_bytes(bytes) }
 }
 
+fn parse_outage(words: [Text]) -> Outage {
+  [_, node, "from", from, "to", to] = words
+    else fail Mistake { reason: "expected `offline NODE from TICK to TICK`" }
+
+  first = parse_ticks(from)
+  last = parse_ticks(to)
+  if first > last {
+    fail Mistake { reason: "the time offline ends before it begins" }
+  }
+
+  Outage { node: parse_name(node), first, last }
+}
+
 fn parse_name(word: Text) -> Name {
   Name.of(word)
     else fail Mistake { reason: "a name has to be one word, with no spaces or control characters" }
@@ -213,6 +240,14 @@ fn check_nodes_exist(nodes: Map<Text, Node>, contacts: [NumberedContact]) {
   for NumberedContact { line, contact } in contacts {
     for name in [contact.a, contact.b] {
       if not nodes.has(name) { fail InvalidPlan { line, reason: "there's no node {name}" } }
+    }
+  }
+}
+
+fn check_offline_nodes_exist(nodes: Map<Text, Node>, outages: [NumberedOutage]) {
+  for NumberedOutage { line, outage } in outages {
+    if not nodes.has(outage.node) {
+      fail InvalidPlan { line, reason: "there's no node {outage.node}" }
     }
   }
 }

@@ -32,7 +32,7 @@ test "the last tick is the latest that a bundle could arrive" {
 
 test refusal {
   "# nothing"            => "0: the plan has no nodes"
-  "nodes a router"       => "1: expected a line that begins with `node`, `contact` or `storage`"
+  "nodes a router"       => "1: expected a line that begins with `node`, `contact`, `storage` or `offline`"
   "node a"               => "1: expected `node NAME PROGRAM [ARGUMENT...]`"
   "node a 'router"       => "1: a quote is left open, or the line ends with a backslash"
   "node 'a b' router"    => "1: a name has to be one word, with no spaces or control characters"
@@ -87,6 +87,43 @@ test storage_refusal {
   "a 1000000000001"  => "3: expected a whole number of bytes from 1 to 1000000000000, but found `1000000000001`"
   "a 5\nstorage b 5" => "accepted"
   "a 5\nstorage a 6" => "4: there's already a storage line for node a"
+}
+
+test "offline lines may come anywhere and overlap, and don't change the last tick" {
+  plan = parse("""
+    offline b from 1 to 9223372036854775807
+    node a router
+    node b router
+    offline b from 0 to 1  # Safe mode.
+    contact a b from 0 to 2 delay 2
+    offline a from 7 to 7
+    """)
+  expect plan.outages == [
+    Outage { node: "b", first: 1, last: Int.max_value() },
+    Outage { node: "b", first: 0, last: 1 },
+    Outage { node: "a", first: 7, last: 7 },
+  ]
+  expect plan.last_tick() == 4
+}
+
+test "an offline line for an unknown node is named, even in a plan with no nodes" {
+  expect refusal("offline a from 0 to 1") == "1: there's no node a"
+}
+
+fn offline_refusal(words: Str) -> Text { refusal("{two_nodes}offline {words}") }
+
+test offline_refusal {
+  "a from 4 to 4"                   => "accepted"
+  "c from 0 to 4"                   => "3: there's no node c"
+  "a from 5 to 4"                   => "3: the time offline ends before it begins"
+  "a"                               => "3: expected `offline NODE from TICK to TICK`"
+  "a from 0"                        => "3: expected `offline NODE from TICK to TICK`"
+  "a from 0 until 4"                => "3: expected `offline NODE from TICK to TICK`"
+  "a b from 0 to 4"                 => "3: expected `offline NODE from TICK to TICK`"
+  "a from 0 to 4 delay 1"           => "3: expected `offline NODE from TICK to TICK`"
+  "a from -1 to 4"                  => "3: expected a whole number of ticks, but found `-1`"
+  "a from 0 to 4.5"                 => "3: expected a whole number of ticks, but found `4.5`"
+  "a from 0 to 9223372036854775808" => "3: expected a whole number of ticks, but found `9223372036854775808`"
 }
 
 table Pair | words: Str | id: Int {
