@@ -1,28 +1,9 @@
 // Whole rehearsals with sizes, rates and storage, on a simulated machine with scripted nodes.
-import exec { Script, ScriptStep }
+import exec { Script }
 import server/scenarios { CommandResult, run_command }
-import ./main
+import ./scripted { answering, idle, register, was_told, with_plan }
 
 with scenarios
-
-fn with_plan(text: Str, scene: fn()) {
-  scenarios.run(main.main, autostart: false, files: [("plan", text)], scene)
-}
-
-fn answering(answers: [Text]) -> List<ScriptStep> {
-  answers.flat_map(line => [ScriptStep.read_until("\n"), :stdout("{line}\n")])
-}
-
-fn register(program: Str, answers: [Text]) {
-  Exec.register(program, Script { steps: answering(answers) + [:read_to_end] })
-}
-
-fn idle(tick_count: Int) -> List<Text> { List.filled_by(tick_count, tick => "\{\"ack\":{tick}}") }
-
-// Whether `text` is in the message for `tick` of the node at that position in the plan.
-fn was_told(node: Int, tick: Int, text: Str) -> Bool {
-  Exec.stdin_of(node).lines()[tick].contains(text)
-}
 
 test "a send that doesn't fit comes back, and a later, smaller one still crosses" {
   plan = """
