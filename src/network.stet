@@ -3,6 +3,7 @@ part proofs/network
 
 import ./loads { Loads, differ_only_for }
 import ./plan { ByteCount, Contact, Name, Node, Plan, Tick, has_node }
+import ./radios { Radios }
 import ./timetable { Timetable }
 import ./traffic { Traffic }
 
@@ -154,12 +155,13 @@ pub type Refusal = id_taken | not_held
 pub type Network {
   pub readonly plan: Plan,
   pub readonly now: Tick,
-  pub readonly open: List<Contact>,
+  pub readonly open: List<Contact>,  // The open contacts whose nodes are both online.
   pub readonly bundles: Map<Name, Bundle>,  // In the order they were created. None is ever removed.
   pub readonly parcels: Map<Tick, List<Parcel>>,  // By the tick at which they're handed over.
   pub readonly traffic: Traffic,
   pub readonly loads: Loads,
   timetable: Timetable,
+  radios: Radios,
 }
   claim @timetable.contacts == @plan.contacts and @timetable.now == @now
   claim @open == @plan.contacts.filter(contact => contact.is_open(@now))
@@ -231,10 +233,18 @@ pub fn Network.new(take plan: Plan) -> Network {
   claim result.now == 0 and result.plan == old plan and result.bundles.is_empty()
 
   timetable = Timetable.new(plan.contacts)
-  open = timetable.open_contacts()
+  radios = Radios.new(plan.outages)
+  open = open_links(timetable, radios)
   traffic = Traffic.new()
   loads = Loads.new(plan.nodes)
-  Network { plan, now: 0, open, bundles: Map(), parcels: Map(), traffic, loads, timetable }
+  Network { plan, now: 0, open, bundles: Map(), parcels: Map(), traffic, loads, timetable, radios }
+}
+
+// A contact that an outage interrupts stays whole, so that its traffic is counted together.
+fn open_links(timetable: Timetable, radios: Radios) -> List<Contact> {
+  var open = timetable.open_contacts()
+  open.retain(contact => not radios.is_off(contact.a) and not radios.is_off(contact.b))
+  open
 }
 
 // Whether `parcels` has each bundle that's due now just once, for the right node, and no other.
@@ -258,7 +268,8 @@ pub fn Network.advance(edit self) -> List<Parcel> {
   @loads.end_tick(@now)
   @now += 1
   @timetable.advance()
-  @open = @timetable.open_contacts()
+  @radios.advance()
+  @open = open_links(@timetable, @radios)
   due = @parcels.swap_remove(@now) else []
   add_arrivals(edit @loads, due, @bundles)
   prove every node, load in @loads.current { load == load_of(@bundles, node, @now) } by {
