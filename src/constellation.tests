@@ -44,6 +44,7 @@ port Nodes {
 shared type RandomNodes {
   windows: List<Window> = [],
   storage: Map<Text, Int> = Map(),
+  offline: List<(Text, Int)> = [],  // A node and a tick.
   rng: random.Rng = random.new(0),
   latest_tick: Map<Text, Int> = Map(),
   created: Map<Text, Created> = Map(),
@@ -61,7 +62,7 @@ data Created { destination: Text, tick: Int, size: Int? }
 
 with scenarios, Nodes = RandomNodes {}
 
-// The seed decides the contacts, and all that the nodes go on to do.
+// The seed decides the plan, and all that the nodes go on to do.
 fn RandomNodes.draw_plan(edit self, seed: u64) -> Text {
   @rng = random.new(seed)
   for (one, other) in [("a", "b"), ("c", "b"), ("a", "c")] {
@@ -87,7 +88,18 @@ fn RandomNodes.draw_plan(edit self, seed: u64) -> Text {
   }
 
   storage = @storage.map((name, bytes) => "storage {name} {bytes}\n")
-  (storage.reversed() + nodes + contacts).join("")
+  (storage.reversed() + @draw_outages() + nodes + contacts).join("")
+}
+
+// Lines that may overlap, miss every contact or run past the end. Some plans have none.
+fn RandomNodes.draw_outages(edit self) -> List<Text> {
+  List.filled_by(@rng.below(4), _ => {
+    node = names[@rng.below(3)]
+    first = @rng.below(8)
+    last = first + @rng.below(4)
+    for tick in first..=last { @offline.push((node, tick)) }
+    "offline {node} from {first} to {last}\n"
+  })
 }
 
 // A size or a limit, which is sometimes left out.
@@ -95,7 +107,12 @@ fn RandomNodes.draw_bytes(edit self, most: Int) -> Int? {
   if @rng.below(3) == 0 { none } else { 1 + @rng.below(most) }
 }
 
+fn RandomNodes.are_online(self, one: Str, other: Str, tick: Int) -> Bool {
+  not @offline.has((one, tick)) and not @offline.has((other, tick))
+}
+
 fn RandomNodes.window(self, from: Str, to: Str, tick: Int) -> Window? {
+  if not @are_online(from, to, tick) { return none }
   for window in @windows {
     joins = from != to and window.ends.has(from) and window.ends.has(to)
     if joins and window.first <= tick <= window.last { return window }
@@ -332,7 +349,8 @@ fn RandomNodes.link_lines(self, requests: [Request]) -> List<Text> {
     bytes = rate else continue
     for (from, to) in [(ends[0], ends[1]), (ends[1], ends[0])] {
       made = requests.filter(request => request.node == from and first <= request.tick <= last)
-      carried = made.filter(request => request.action == :send(to)).sum(sent => @size(sent.id))
+      sent = made.filter(each => each.action == :send(to) and @are_online(from, to, each.tick))
+      carried = sent.sum(request => @size(request.id))
       used = 100 * carried / (bytes * (last - first + 1))
       full = made.count(request => request.action == :send_too_much(to))
       rows.push("{from} {to} {first}-{last} {bytes} {carried} {used}% {full}")

@@ -240,3 +240,41 @@ test "an offline line that ends before it begins is a wrong plan" {
     expect run_command("plan") == CommandResult { exit_code: 2, stderr }
   })
 }
+
+// The ticket leaves this case open, and a bundle's delay is a rule that always holds.
+test "a bundle that's already on a link arrives on time, though both ends have gone offline" {
+  plan = """
+    node a a
+    node b b
+    contact a b from 0 to 1 delay 2 rate 10
+    offline a from 1 to 3
+    offline b from 1 to 3
+    storage b 5
+    """
+  with_plan(plan, () => {
+    sends = `{"ack":0,"create":[{"id":"x","destination":"b"},{"id":"y","destination":"c","size":5}],"send":[{"id":"x","to":"b"},{"id":"y","to":"b"}]}`
+    register("a", [sends] + idle(4)[1..])
+    register("b", idle(4))
+    stdout = """
+      The rehearsal finished at tick 3.
+
+      BUNDLE  SOURCE  DESTINATION  CREATED  FATE            TOOK  RETURNS  ROUTE
+      x       a       b            0        delivered at 2  2     0        a [0-2] b
+      y       a       c            0        held by b       -     0        a [0-2] b
+
+      Bundles: 2 created, 1 delivered, 1 held, 0 dropped
+      Delivery time in ticks: shortest 2, mean 2.0, longest 2
+
+      FROM  TO  TICKS  RATE  CARRIED  USED  FULL
+      a     b   0-1    10    6        30%   0
+      b     a   0-1    10    0        0%    0
+
+      NODE  STORAGE  PEAK  AT
+      b     5        5     2
+
+      """
+    expect run_command("plan") == CommandResult { stdout }
+    expect was_told(1, 2, no_links) and was_told(1, 2, `"id":"x"`) and was_told(1, 2, `"id":"y"`)
+    expect was_told(1, 2, `"storage":5`)
+  })
+}
