@@ -1,5 +1,5 @@
 #!/usr/bin/env python3
-"""Checks that a tick doesn't get slower for the contacts that aren't open at it.
+"""Checks that a tick doesn't get slower for the contacts that aren't open at it, or for outages.
 
 Each plan is timed against one of the same length that has a single contact.
 """
@@ -15,11 +15,12 @@ with open("node.sh", "w") as file:
     file.write('tick=0; while read -r _; do echo "{\\"ack\\":$tick}"; tick=$((tick + 1)); done')
 
 
-def rehearse(contacts, timeout=None):
-    """Takes each contact's nodes, first tick and last tick, and returns the seconds that it took."""
+def rehearse(contacts, timeout=None, outages=()):
+    """Takes the nodes, first tick and last tick of each line, and returns the seconds that it took."""
     with open("plan", "w") as file:
         file.writelines(f"node {name} sh node.sh\n" for name in "abcd")
         file.writelines(f"contact {pair} from {first} to {last} delay 1\n" for pair, first, last in contacts)
+        file.writelines(f"offline {name} from {first} to {last}\n" for name, first, last in outages)
 
     began = time.monotonic()
     report = subprocess.run([os.environ["PROGRAM"], "plan", "--deadline", "60s"],
@@ -38,3 +39,9 @@ for ticks in [range(TICKS // 2), range(TICKS // 2, TICKS)]:
     contacts = [(pair, tick, tick) for tick in ticks for pair in PAIRS] + [("c d", 0, TICKS - 1)]
     random.Random(0).shuffle(contacts)
     rehearse(contacts, limit)
+
+# Nor do outages slow it, whether they're over, still to come, or all cover the same ticks.
+outages = [(name, tick, tick) for tick in range(0, TICKS, 2) for name in "ab"]
+outages += [(name, tick, TICKS + tick) for tick in range(TICKS) for name in "cd"]
+random.Random(0).shuffle(outages)
+rehearse([(pair, 0, TICKS - 1) for pair in PAIRS + ["c d"]], limit, outages)
