@@ -84,6 +84,13 @@ pub fn tick_messages(network: Network, take parcels: List<Parcel>) -> List<TickM
 
   claim every message in result { has_open_links(message, network.plan) }
 
+  // A node that's offline has no links, and is in no other node's.
+  claim every message in result {
+    every link in message.links {
+      are_online(network.plan.outages, message.node, link.to, network.now)
+    }
+  }
+
   // A message has the parcels for its node, unchanged and in order.
   claim every message in result {
     message.arrived.map(each => some(each)) == arrivals(message.node, parcels, network.bundles)

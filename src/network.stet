@@ -2,7 +2,9 @@
 part proofs/network
 
 import ./loads { Loads, differ_only_for }
-import ./plan { ByteCount, Contact, Name, Node, Plan, Tick, has_node }
+import ./plan {
+  ByteCount, Contact, Name, Node, Outage, Plan, Tick, are_online, has_node, is_offline,
+}
 import ./radios { Radios }
 import ./timetable { Timetable }
 import ./traffic { Traffic }
@@ -116,6 +118,12 @@ pub spec fn recipient(parcel: Parcel) -> Name {
   if parcel.is_returned { parcel.from } else { parcel.to }
 }
 
+spec fn links_at(contacts: [Contact], outages: [Outage], tick: Tick) -> [Contact] {
+  contacts
+    .filter(contact => contact.is_open(tick))
+    .filter(contact => are_online(outages, contact.a, contact.b, tick))
+}
+
 spec fn follows_plan(hop: Hop, plan: Plan) -> Bool {
   plan.delay(hop.from, hop.to, hop.sent) is some(delay) and hop.arrives == hop.sent + delay
 }
@@ -164,11 +172,23 @@ pub type Network {
   radios: Radios,
 }
   claim @timetable.contacts == @plan.contacts and @timetable.now == @now
-  claim @open == @plan.contacts.filter(contact => contact.is_open(@now))
+  claim @radios.outages == @plan.outages and @radios.now == @now
+  claim @open == links_at(@plan.contacts, @plan.outages, @now)
 
   // A bundle only crosses a contact that was open when it was sent, and takes that contact's delay.
   claim every _, bundle in @bundles {
     every hop in bundle.hops { follows_plan(hop, @plan) }
+  }
+
+  // No bundle is put on a link from or to a node that's offline.
+  claim every _, bundle in @bundles {
+    every hop in bundle.hops {
+      every outage in @plan.outages {
+        (outage.node != hop.from and outage.node != hop.to)
+          or hop.sent < outage.first
+          or hop.sent > outage.last
+      }
+    }
   }
 
   // No hop is in the future, and a bundle that's on a link is due when it gets to the other end.
@@ -242,6 +262,9 @@ pub fn Network.new(take plan: Plan) -> Network {
 
 // A contact that an outage interrupts stays whole, so that its traffic is counted together.
 fn open_links(timetable: Timetable, radios: Radios) -> List<Contact> {
+  proved require radios.now == timetable.now
+  claim result == links_at(timetable.contacts, radios.outages, radios.now)
+
   var open = timetable.open_contacts()
   open.retain(contact => not radios.is_off(contact.a) and not radios.is_off(contact.b))
   open
@@ -364,6 +387,8 @@ pub fn Network.send(edit self, from: Name, id: Name, to: Name, payload: Str) {
   if not bundle.is_in_hand(from, @now) { fail Refusal.not_held }
 
   link = @open.first_where(contact => contact.joins(from, to))
+  proof finds_the_link(@plan, @open, from, to, @now)
+  prove link?.delay == @plan.delay(from, to, @now) and link?.rate == @plan.rate(from, to, @now)
   is_full = link is some(open) and not @traffic.admit(open, from, to, bundle.size())
   if link is some(contact) and not is_full {
     bundle.due = @now + contact.delay
@@ -449,6 +474,24 @@ pub fn Network.overload(self, node: Node) -> Overload? {
   storage = try node.storage
   load = @loads.current[node.name]
   if load > storage { Overload { load, storage } } else { none }
+}
+
+// A send from or to a node that's offline comes back at the next tick, and never as full.
+pub proof fn offline_send_comes_back(
+  from: Name,
+  id: Name,
+  to: Name,
+  payload: Str,
+  before: Network,
+  after: Network,
+) {
+  require is_sent(from, id, to, payload, before, after)
+  require is_offline(before.plan.outages, from, before.now)
+    or is_offline(before.plan.outages, to, before.now)
+  claim after.bundles[id].due == before.now + 1
+    and after.bundles[id].return_count == before.bundles[id].return_count + 1
+  claim due_at(after.parcels, after.bundles[id].due).last()
+    == Parcel { id, from, to, payload, is_returned: true, is_full: false }
 }
 
 // A rehearsal that reaches its last tick leaves no bundle on a link.

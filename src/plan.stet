@@ -30,7 +30,15 @@ pub fn Contact.joins(self, one: Str, other: Str) -> Bool {
 // The node is offline at every tick from `first` to `last`, inclusive.
 pub data Outage { node: Name, first: Tick, last: Tick } where first <= last
 
-// The spec's words for an open link. It doesn't call Contact's methods, so it checks those too.
+pub spec fn is_offline(outages: [Outage], node: Name, tick: Int) -> Bool {
+  any outage in outages { outage.node == node and outage.first <= tick <= outage.last }
+}
+
+pub spec fn are_online(outages: [Outage], one: Name, other: Name, tick: Int) -> Bool {
+  not is_offline(outages, one, tick) and not is_offline(outages, other, tick)
+}
+
+// The spec's words for an open contact. It doesn't call Contact's methods, so it checks those too.
 pub spec fn can_talk(contact: Contact, from: Name, to: Name, tick: Int) -> Bool {
   contact.first <= tick
     and tick <= contact.last
@@ -64,13 +72,19 @@ pub type Plan {
     every j in 0..i { not overlap(@contacts[i], @contacts[j]) }
   }
 
-// The delay of the link between two nodes at `tick`, which is none if it's closed.
+// The delay of the link between two nodes at `tick`, which is none if it's closed. It's open just
+// when they have a contact and both are online.
 pub spec fn Plan.delay(self, from: Name, to: Name, tick: Int) -> Int? {
-  claim (result is none) == every contact in @contacts { not can_talk(contact, from, to, tick) }
+  claim (result is not none)
+    == (are_online(@outages, from, to, tick)
+      and any contact in @contacts { can_talk(contact, from, to, tick) })
   claim every contact in @contacts {
-    if can_talk(contact, from, to, tick) { result == contact.delay }
+    if are_online(@outages, from, to, tick) and can_talk(contact, from, to, tick) {
+      result == contact.delay
+    }
   }
 
+  if not are_online(@outages, from, to, tick) { return none }
   contact = try @contacts.first_where(contact => can_talk(contact, from, to, tick))
   contact.delay
 }
@@ -79,9 +93,12 @@ pub spec fn Plan.delay(self, from: Name, to: Name, tick: Int) -> Int? {
 pub spec fn Plan.rate(self, from: Name, to: Name, tick: Int) -> ByteCount? {
   claim result is none or @delay(from, to, tick) is not none
   claim every contact in @contacts {
-    if can_talk(contact, from, to, tick) { result == contact.rate }
+    if are_online(@outages, from, to, tick) and can_talk(contact, from, to, tick) {
+      result == contact.rate
+    }
   }
 
+  if not are_online(@outages, from, to, tick) { return none }
   contact = try @contacts.first_where(contact => can_talk(contact, from, to, tick))
   contact.rate
 }

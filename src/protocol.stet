@@ -7,7 +7,7 @@ import ./network {
   Bundle, Network, Parcel, Refusal, are_due, due_at, ends_at, is_sent, lacks_room, loses_nothing,
   may_use, recipient,
 }
-import ./plan { ByteCount, Contact, Name, Plan, Tick, can_talk, has_node }
+import ./plan { ByteCount, Contact, Name, Plan, Tick, are_online, can_talk, has_node }
 
 pub data TickMessage {
   tick: Tick,
