@@ -66,9 +66,7 @@ spec fn extends(before: Map<Name, Tick>, after: Map<Name, Tick>, outages: [Outag
 fn switch_off(edit off_until: Map<Name, Tick>, outages: [Outage]) {
   claim extends(old off_until, off_until, outages)
 
-  for at, Outage { node, last, .. } in outages {
-    invariant extends(old off_until, off_until, outages[..at])
-
+  for Outage { node, last, .. } in outages {
     // A short outage doesn't end a longer one that it's inside.
     off_until[node] = max(last, off_until.get(node) else last)
   }
