@@ -28,7 +28,7 @@ TOOK is the ticks from creation to delivery, RETURNS counts sends over a closed 
 
     contact oslo sat from 2 to 4 delay 1
 
-A contact works both ways, and includes its first and last ticks. Two contacts for one pair of nodes can't overlap. A plan may also give [rates and storage](#congestion). The clock runs from tick 0 to the latest tick at which a bundle could arrive, which here is 5.
+A contact works both ways, and includes its first and last ticks. Two contacts for one pair of nodes can't overlap. A plan may also give [rates and storage](#congestion), and [take a node offline](#taking-a-node-offline). The clock runs from tick 0 to the latest tick at which a bundle could arrive, which here is 5.
 
 Words are quoted as in a shell, but nothing is expanded. Programs start in the current folder with your rights, so **trust a plan as you would a script.**
 
@@ -100,6 +100,22 @@ It prints:
 
 **The last two tables** have each contact with a rate and each node with storage, however the rehearsal ends. CARRIED is the bytes put on the link, and USED is that as a percentage of the rate times all the contact's ticks, rounded down. FULL counts the sends that didn't fit. PEAK is the node's highest load, and AT is the first tick with that load.
 
+## Taking a node offline
+One line, anywhere in the plan, turns a node's radio off for a while:
+
+    offline sat from 3 to 5
+
+In those ticks, including the first and the last, all of the node's links are closed:
+- Its `links` is empty, and it's in no other node's `links`. No message says why, or gives any warning.
+- A send from it or to it comes back at the next tick. That counts under RETURNS, and never as full.
+- Its program keeps running, and has to acknowledge every tick. It keeps its bundles and its storage, and may create and drop bundles.
+
+**A bundle that's already on a link still arrives on time,** even if its receiver is offline by then, just as it does when a contact closes. To keep bundles from reaching a node at tick 3 over a link with a delay of 2, take it offline from tick 1.
+
+Once the node is back, its contacts are as the plan gives them, even one that began meanwhile. A node may have several such lines, which may overlap, cover ticks at which it has no contact, or run past the end. They never change the rehearsal's last tick, or add anything to the report. In the table of links, a contact keeps its two rows and its TICKS, and USED still counts all of its ticks.
+
+A line for an unknown node, one that ends before it begins, or one of any other form makes the plan wrong. Ticks are written as in a contact.
+
 ## What's proved, and what's tested
 Proved, for every plan and whatever the nodes answer:
 - **The plan.** A plan that's accepted has no two contacts that overlap, and each joins two of its nodes. So an open link has one delay and at most one rate, and those are both what a node is told and what its bundles get.
@@ -107,6 +123,7 @@ Proved, for every plan and whatever the nodes answer:
 - **Messages.** A node's message has its storage, if it has any, and the links that are open for it, and no others. Each bundle that's due is in just one message, the right node's, and no other bundle is in any. An arrival has a size just when its create gave one, and it's that size.
 - **Delays.** A bundle only crosses a contact that was open at the tick it was sent. It's in the neighbor's message, with its payload, exactly the delay later, or back in its sender's at the next tick if the link was closed or full, unless the clock stops first.
 - **Rates.** The sizes of the bundles that are put on a link in one tick, in one direction, never add up to more than its rate. A send over an open link comes back, marked as full, just when it doesn't fit what the earlier sends have left.
+- **Offline nodes.** No bundle is put on a link at a tick when either end is offline. Such a send comes back at the next tick, unless the clock stops first, and isn't marked as full. A node that's offline has no links in its message, and is in no other node's. A link is open just when its nodes have a contact and both are online, so nothing else is closed.
 - **Storage.** A rehearsal never goes on to another tick, or finishes, with a node's load above its storage. A node is listed among the faults for its load just when it acknowledged the tick and is then above its storage, and the load that's listed is the total size of the bundles that it holds.
 - **Requests.** Each create, send and drop in an acknowledgement is carried out, in the plan's order of nodes, or else stops the rehearsal and is listed as that node's fault. One is refused just when the id is taken, or the node doesn't have the bundle. Nothing else creates, sends or drops one.
 - **No bundle vanishes.** However the rehearsal ends, each bundle that was created is in the final records. Its route is unbroken, a delivery or a drop is final, and none is still on a link at the last tick.
@@ -122,6 +139,7 @@ The proofs stop at the pipes. A node counts as told once its line is queued for 
 - The report's words and layout, including how each fate and total is written, the lines that name the faulty nodes and their order, and its routes and times.
 - The tables of links and storage, with all their figures.
 - That messages and reports say nothing of congestion unless there are sizes, rates or storage.
+- That `offline` lines add nothing to messages or reports, and don't change the last tick.
 - That the whole report is the same whichever node answers first. It's only proved that one node's line can't affect another's answer, and that answers are carried out in the plan's order. If a node prints an extra line before its last acknowledgement, the report can depend on when that's read.
 
-Simulated rehearsals run random plans with random sizes, rates, storage and routing, with processes that fail, with stalls, and with several nodes that do wrong at once. They check the tick order and count the bundles at every step from the nodes' side, and compare the report with one that's worked out from what the nodes said. The scripts in test/ run real processes.
+Simulated rehearsals run random plans with random sizes, rates, storage, outages and routing, with processes that fail, with stalls, and with several nodes that do wrong at once. They check the tick order and count the bundles at every step from the nodes' side, and compare the report with one that's worked out from what the nodes said. The scripts in test/ run real processes.
