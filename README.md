@@ -120,23 +120,26 @@ A line for an unknown node, one that ends before it begins, or one of any other 
 Proved, for every plan and whatever the nodes answer:
 - **The plan.** A plan that's accepted has no two contacts that overlap, and each joins two of its nodes. So an open link has one delay and at most one rate, and those are both what a node is told and what its bundles get.
 - **The clock.** Every node is told of every tick, once and in order, until the rehearsal ends. None is told of a tick until every node has acknowledged the one before. A rehearsal only counts as finished once every node has acknowledged its last tick.
-- **Messages.** A node's message has its storage, if it has any, and the links that are open for it, and no others. Each bundle that's due is in just one message, the right node's, and no other bundle is in any. An arrival has a size just when its create gave one, and it's that size.
-- **Delays.** A bundle only crosses a contact that was open at the tick it was sent. It's in the neighbor's message, with its payload, exactly the delay later, or back in its sender's at the next tick if the link was closed or full, unless the clock stops first.
-- **Rates.** The sizes of the bundles that are put on a link in one tick, in one direction, never add up to more than its rate. A send over an open link comes back, marked as full, just when it doesn't fit what the earlier sends have left.
-- **Offline nodes.** No bundle is put on a link at a tick when either end is offline. Such a send comes back at the next tick, unless the clock stops first, and isn't marked as full. A node that's offline has no links in its message, and is in no other node's. A link is open just when its nodes have a contact and both are online, so nothing else is closed.
-- **Storage.** A rehearsal never goes on to another tick, or finishes, with a node's load above its storage. A node is listed among the faults for its load just when it acknowledged the tick and is then above its storage, and the load that's listed is the total size of the bundles that it holds.
-- **Requests.** Each create, send and drop in an acknowledgement is carried out, in the plan's order of nodes, or else stops the rehearsal and is listed as that node's fault. One is refused just when the id is taken, or the node doesn't have the bundle. Nothing else creates, sends or drops one.
-- **No bundle vanishes.** However the rehearsal ends, each bundle that was created is in the final records. Its route is unbroken, a delivery or a drop is final, and none is still on a link at the last tick.
-- **Faults.** Unless the harness is interrupted, a node that doesn't acknowledge a tick stops the rehearsal and is listed among its faults. So does one whose answer is wrong. Only a node with a fault on record is listed, and nothing else ends a rehearsal early.
-- **The last tick.** Once a node has acknowledged it, that acknowledgement is never replaced, and nothing but a refused request in it, or the node's load, can be listed as the node's fault. If every node acknowledges it, no request is refused and no load is above its storage, the rehearsal finishes.
-- **The report.** Its bundle table is made from one row for each bundle, with that bundle's id and fate, and the totals count each bundle under just one fate. The command prints that report or else exits with 3, and exits with 0 after a rehearsal only if it finished.
+- **Messages.** A node's message has its storage, if it has any, and the links that are open for it, and no others. Each bundle that's due is in just one message, the right node's, and no other bundle is in any. An arrival has the size that its create gave, or none if it gave none.
+- **Delays.** A bundle only crosses a contact that was open at the tick it was sent. It's in the neighbor's message, with its payload, exactly the delay later. If the link was closed or full, it's back in its sender's at the next tick. Both hold unless the rehearsal ends first.
+- **Rates.** The sizes of the bundles that are put on a link in one tick, in one direction, never add up to more than its rate. A send over an open link comes back just when it doesn't fit in the room that's left, and is then marked as full.
+- **Offline nodes.** A link is open just when its nodes have a contact and both are online. So an offline node has no links, and is in no other node's. A send from it or to it is never put on a link, and comes back without being marked as full. A bundle that was already on a link still reaches it.
+- **Storage.** A rehearsal never goes on to another tick, or finishes, with a node's load above its storage. A node is blamed for its load just when it acknowledged the tick and is then above its storage. That load is the total size of the bundles that it holds.
+- **Requests.** Each create, send and drop in an acknowledgement is carried out, in the plan's order of nodes, or else is refused. It's refused just when the id is taken, or the node doesn't have the bundle. That stops the rehearsal, and the node is blamed. Nothing else creates, sends or drops a bundle.
+- **No bundle vanishes.** However the rehearsal ends, each bundle that was created is still on record. Its route is unbroken, a delivery or a drop is final, and none is still on a link at the last tick.
+- **Faults.** Unless the harness is interrupted, a node that doesn't acknowledge a tick, or whose answer is wrong, stops the rehearsal and is blamed. Only a fault or an interruption ends a rehearsal early. A node is only blamed for what the harness recorded of it, but whether it really was late, or had exited, is only tested.
+- **The last tick.** A node's acknowledgement of it is final. After that, the node can only be blamed for a refused request in it, or for its load. If every node acknowledges it, no request is refused and no load is above its storage, the rehearsal finishes.
+- **The report.** Its bundle table has one row for each bundle, with that bundle's id and fate, and the totals count each bundle under just one fate. Unless a signal ends the command first, it prints that report or else exits with 3. It exits with 0 after a rehearsal only if that finished.
 
-The proofs stop at the pipes. A node counts as told once its line is queued for it, and as having acknowledged once a line from it has been parsed. They don't rule out a panic, running out of memory, or a wait that never ends. These are only tested:
-- That the plan is read as it was written, and the JSON in both directions. That a bundle's size is 1 by default.
-- The pipes, the limit on a line's length, starting and stopping the processes, noticing that one has exited, and signals.
-- That the deadline is neither early nor late, and that suspending the harness doesn't get a node blamed. It's only proved that nobody is called late before two readings of the clock are that far apart.
-- That what's ignored after a last acknowledgement isn't kept in memory, doesn't keep another node's answer from being read in time, and leaves the whole report as it was.
-- The report's words and layout, including how each fate and total is written, the lines that name the faulty nodes and their order, and its routes and times.
+The proofs stop at the pipes. A node counts as told once its line is queued for it, whether or not it reads it, and as having acknowledged once a line from it has been parsed. The proofs say nothing of speed, and don't rule out a panic, running out of memory, or a wait that never ends. These are only tested:
+- That the plan is read as it was written, and the JSON in both directions.
+- That rates and loads count a bundle at the size that its create gave, or at 1 if it gave none.
+- Which tick is the last. It's only proved to be late enough for every bundle on a link to arrive.
+- The pipes, the limit on a line's length, starting and stopping the processes, and noticing that one has exited.
+- That there's a report after Ctrl-C or another signal. A very busy tick can lose it, as [REVIEWS.md](REVIEWS.md) shows.
+- That the deadline is neither early nor late, and that suspending the harness doesn't get a node blamed.
+- That what a node prints after its last acknowledgement isn't kept in memory, doesn't make another node's answer late, and leaves the report as it was.
+- The report's words and layout: how each fate and total is written, the routes and times, and the lines that name the nodes that are blamed.
 - The tables of links and storage, with all their figures.
 - That messages and reports say nothing of congestion unless there are sizes, rates or storage.
 - That `offline` lines add nothing to messages or reports, and don't change the last tick.
