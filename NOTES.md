@@ -1,8 +1,5 @@
 # Notes
 
-## Open question
-**What should become of a bundle that's already on a link, and is due while its receiver is offline?** Today it arrives on time, and is delivered or held as usual. An offline node is meant to receive nothing, but losing the bundle or holding it back would break rule 3, and returning it when it's sent would break rule 9 and warn the sender. If it should be lost or wait instead, rule 3 needs that exception.
-
 ## Rules that must always hold
 1. No node is told about tick t+1 until every node has acknowledged tick t.
 2. A bundle only crosses a contact that was open at the tick it was sent. If the link is closed, the sender gets it back.

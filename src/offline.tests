@@ -241,7 +241,26 @@ test "an offline line that ends before it begins is a wrong plan" {
   })
 }
 
-// The ticket leaves this case open, and a bundle's delay is a rule that always holds.
+test "a bundle that's already on a link is delivered to a node that has gone offline" {
+  with_plan("node a a\nnode b b\ncontact a b from 0 to 5 delay 3\noffline b from 2 to 8", () => {
+    sends = `{"ack":0,"create":[{"id":"x","destination":"b"}],"send":[{"id":"x","to":"b"}]}`
+    register("a", [sends] + idle(9)[1..])
+    register("b", idle(9))
+    stdout = """
+      The rehearsal finished at tick 8.
+
+      BUNDLE  SOURCE  DESTINATION  CREATED  FATE            TOOK  RETURNS  ROUTE
+      x       a       b            0        delivered at 3  3     0        a [0-3] b
+
+      Bundles: 1 created, 1 delivered, 0 held, 0 dropped
+      Delivery time in ticks: shortest 3, mean 3.0, longest 3
+
+      """
+    expect run_command("plan") == CommandResult { stdout }
+    expect was_told(1, 3, no_links) and was_told(1, 3, `"id":"x"`)
+  })
+}
+
 test "a bundle that's already on a link arrives on time, though both ends have gone offline" {
   plan = """
     node a a
