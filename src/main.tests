@@ -1,6 +1,7 @@
 // These tests run the real main on a simulated machine, with nodes that follow scripts.
 import exec { Script, ScriptStep }
 import server/scenarios { CommandResult, run_command, start_command, wait }
+import ./scripted
 
 with scenarios
 
@@ -111,6 +112,43 @@ test "a mistake in the plan is reported with its line, and no node is started" {
     expect run_command("plan")
       == CommandResult { exit_code: 2, stderr: "rehearse: plan:2: there's no node b\n" }
     expect Exec.calls == []
+  })
+}
+
+test "a lone carriage return makes the plan wrong, even in a comment or in quotes" {
+  plans: List<(Text, Int)> = [
+    ("node a sh idle.sh\rnode b sh idle.sh\rcontact a b from 0 to 5 delay 1\r", 1),
+    (
+      "node a sh idle.sh\r\nnode b sh idle.sh\r\n# The first pass.\rcontact a b from 0 to 5 delay 1\r\n",
+      3,
+    ),
+    ("node a sh idle.sh\nnode b sh idle.sh \"x\ry\"\ncontact a b from 0 to 5 delay 1\n", 2),
+  ]
+  (text, line) = plans[each(0..3)]
+  with_plan(text, () => {
+    Exec.register("sh", Script { steps: answer(`{"ack":0}`) + [:read_to_end] })
+    stderr = "rehearse: plan:{line}: a carriage return has to be followed by a line feed\n"
+    expect run_command("plan") == CommandResult { exit_code: 2, stderr }
+    expect Exec.calls == []
+  })
+}
+
+test "a plan's lines may end in CR LF, and its last byte may be a carriage return" {
+  text = "# Two nodes.\r\nnode a router\r\n\r\nnode b idle\r\ncontact a b from 0 to 5 delay 2\r"
+  with_plan(text, () => {
+    scripted.register("router", [sends_x] + scripted.idle(8)[1..])
+    scripted.register("idle", scripted.idle(8))
+    stdout = """
+      The rehearsal finished at tick 7.
+
+      BUNDLE  SOURCE  DESTINATION  CREATED  FATE            TOOK  RETURNS  ROUTE
+      x       a       b            0        delivered at 2  2     0        a [0-2] b
+
+      Bundles: 1 created, 1 delivered, 0 held, 0 dropped
+      Delivery time in ticks: shortest 2, mean 2.0, longest 2
+
+      """
+    expect run_command("plan") == CommandResult { stdout }
   })
 }
 
