@@ -24,6 +24,43 @@ test "a plan may have a byte-order mark and CR LF" {
   expect parse("\u{feff}node a router\r\nnode b router\r\n") == parse(two_nodes)
 }
 
+table Break | text: Str {
+  lf        | "\n"
+  cr        | "\r"
+}
+
+// What follows a line: maybe a comment, and then one or more breaks.
+data LineEnd { has_comment: Bool, first: Break, more: [Break?; 2] }
+
+fn LineEnd.text(self) -> Text {
+  comment = if @has_comment { " # A remark." } else { "" }
+  "{comment}{@first.text}" + @more.filter_map(each => each.map(it => "{it.text}")).join("")
+}
+
+test "however its lines end, a plan is read in full, or refused at its first lone carriage return" (
+  ends: [LineEnd; 4],
+) {
+  lines = [
+    "node a router",
+    "node b 'other router'",
+    "contact a b from 0 to 5 delay 1",
+    "storage a 9",
+  ]
+  var text = ""
+  for at, line in lines { text += "{line}{ends[at].text()}" }
+
+  var line = 1
+  for at, byte in text.bytes {
+    if byte == '\n' { line += 1 }
+    if byte == '\r' and text.get(at + 1) is some(next) and next != '\n' {
+      expect refusal(text).starts_with("{line}: ")
+      return
+    }
+  }
+
+  expect parse(text) == parse(lines.map(each => "{each}\n").join(""))
+}
+
 test "the last tick is the latest that a bundle could arrive" {
   expect parse(two_nodes).last_tick() == 0
   contacts = "contact a b from 0 to 1 delay 20\ncontact a b from 5 to 9 delay 1"
