@@ -30,7 +30,7 @@ TOOK is the ticks from creation to delivery, RETURNS counts sends over a closed 
 
 A contact works both ways, and includes its first and last ticks. Two contacts for one pair of nodes can't overlap. A plan may also give [rates and storage](#congestion), and [take a node offline](#taking-a-node-offline). The clock runs from tick 0 to the latest tick at which a bundle could arrive, which here is 5.
 
-Words are quoted as in a shell, but nothing is expanded. Programs start in the current folder with your rights, so **trust a plan as you would a script.**
+Lines end in LF or CR LF. Any other carriage return makes the plan wrong, even in a comment or in quotes, unless it's the plan's last byte. Words are quoted as in a shell, but nothing is expanded. Programs start in the current folder with your rights, so **trust a plan as you would a script.**
 
 ## Writing a node
 At each tick a node reads one line of JSON on standard input:

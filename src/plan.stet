@@ -121,6 +121,8 @@ type NumberedOutage { line: Int, outage: Outage }
 type StorageLine { line: Int, node: Name, bytes: ByteCount }
 
 pub fn parse(text: Str) -> Plan {
+  check_line_endings(text)
+
   var nodes = Map<Text, Node>(), contacts = List<NumberedContact>()
   var storage = List<StorageLine>(), outages = List<NumberedOutage>()
   for index, source in text.trim_prefix("\u{feff}").lines() {
@@ -157,6 +159,19 @@ pub fn parse(text: Str) -> Plan {
     nodes: nodes.values(),
     contacts: contacts.map(each => each.contact),
     outages: outages.map(each => each.outage),
+  }
+}
+
+// An editor may show a lone carriage return as a line's end, but what follows would be read as more
+// of the same line.
+fn check_line_endings(text: Str) {
+  for index, source in text.trim_suffix("\r").lines() {
+    if source.has('\r') {
+      fail InvalidPlan {
+        line: index + 1,
+        reason: "a carriage return has to be followed by a line feed",
+      }
+    }
   }
 }
 
