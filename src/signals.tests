@@ -1,0 +1,25 @@
+// Rehearsals that are ended by a signal, on a simulated machine with scripted nodes.
+import exec { Script }
+import server/scenarios { main_host, start_command, wait }
+import ./scripted { answering, with_plan }
+
+with scenarios
+
+const one_contact = "node a a\nnode b b\ncontact a b from 0 to 0 delay 1"
+const sends_x = `{"ack":0,"create":[{"id":"x","destination":"b"}],"send":[{"id":"x","to":"b"}]}`
+
+// The machine's pause stands for a busy tick, since work takes no time here.
+test "the report comes however long the harness takes after a signal" {
+  with_plan(one_contact, () => {
+    Exec.register("a", Script { steps: answering([sends_x]) + [:sleep(24h)] })
+    Exec.register("b", Script { steps: [:sleep(24h)], ignores_signals: true })
+    harness = start_command("plan")
+    wait(2s)
+    harness.signal(:int)
+    wait(10ms)
+    main_host().pause(1h)
+    expect harness.wait_for_exit(2h) == 130 and harness.stderr() == ""
+    expect harness.stdout().starts_with("The rehearsal was interrupted at tick 0.\n\n")
+    expect harness.stdout().ends_with("Bundles: 1 created, 0 delivered, 0 held, 1 dropped\n")
+  })
+}
