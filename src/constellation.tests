@@ -5,7 +5,8 @@ import json
 import random
 import sim
 import tasks
-import server/scenarios { CommandResult, main_host, run_command, start_command, wait }
+import unix
+import server/scenarios { CommandResult, becomes_true, main_host, run_command, start_command, wait }
 import ./main
 
 const names: List<Text> = ["a", "b", "c"]
@@ -610,4 +611,36 @@ test "stalls don't change the report, whenever they come and however long they l
   stalls: [Stall; 3],
 ) {
   expect_finished(rehearse(seed, () => run_with_stalls(stalls)))
+}
+
+table Interruption | signal: unix.SignalKind | exit_code: Int {
+  ctrl_c           | :int                    | 130
+  kill_command     | :term                   | 143
+  hang_up          | :hup                    | 129
+}
+
+// Sends the signal once a node has been told of a tick and `after` has passed, and then stalls.
+fn run_with_signal(interruption: Interruption, after: Duration, stall: Stall) -> CommandResult {
+  harness = start_command("plan")
+  expect becomes_true(1s, () => not Nodes.latest_tick.is_empty())
+  wait(after)
+  is_running = harness.exit_code() is none
+  if is_running { harness.signal(interruption.signal) }
+  wait(1ms * stall.after)
+  main_host().pause(1s * stall.length)
+
+  exit_code = harness.wait_for_exit(2m) else panic("the rehearsal doesn't end")
+  expect exit_code == if is_running { interruption.exit_code } else { 0 }
+  CommandResult { exit_code, stdout: harness.stdout(), stderr: harness.stderr() }
+}
+
+test "a signal loses no bundle, whenever it comes and however long the harness then takes" (
+  seed: u64,
+  interruption: Interruption,
+  after: u8,
+  stall: Stall,
+) {
+  outcome = rehearse(seed, () => run_with_signal(interruption, 25ms * Int(after), stall))
+  expect outcome.stderr == ""
+  expect_report_after_signal(outcome.stdout)
 }

@@ -32,6 +32,14 @@ fn complain(exit_code: u8, message: Str) -> u8 {
   io.report(exit_code, "rehearse: {system.unquoted_line(message)}")
 }
 
+// Signals are caught, with no time limit, from before the nodes start until the report is written.
+claim before sockets.until_signal(caught, time_limit, _) {
+  caught == [:int, :term, :hup] and time_limit == forever and not sockets.until_signal called
+}
+
+claim before rehearsal.run(_, _, _) inside sockets.until_signal { true }
+claim before io.write_stdout(_) inside sockets.until_signal { rehearsal.run returned _ }
+
 fn main() -> u8 {
   // What's printed is the report of the rehearsal, and exit code 3 is the only way to go without
   // it.
