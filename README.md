@@ -19,7 +19,9 @@ That example needs Python 3, and prints:
 
 TOOK is the ticks from creation to delivery, RETURNS counts sends over a closed or full link, and `[2-3]` is a hop that was sent at tick 2 and arrives at tick 3.
 
-`--deadline 500ms` sets the real time that the nodes have to acknowledge each tick. It's 10s by default, and at tick 0 it includes their start-up. The exit code is 0 if the rehearsal finished, 1 if a node stopped it, 2 if the plan or an option is wrong, and 3 if the report couldn't be written. After Ctrl-C, the nodes are stopped and the report covers the ticks so far.
+`--deadline 500ms` sets the real time that the nodes have to acknowledge each tick. It's 10s by default, and at tick 0 it includes their start-up. The exit code is 0 if the rehearsal finished, 1 if a node stopped it, 2 if the plan or an option is wrong, and 3 if the report couldn't be written.
+
+After Ctrl-C, SIGTERM or SIGHUP, the nodes are stopped and the report covers the ticks so far, however long it takes to prepare or write. The harness then ends by that signal. **A second Ctrl-C may end it at once, without a report.**
 
 ## The plan
     # node NAME PROGRAM [ARGUMENT...]
@@ -136,7 +138,7 @@ The proofs stop at the pipes. A node counts as told once its line is queued for 
 - That rates and loads count a bundle at the size that its create gave, or at 1 if it gave none.
 - Which tick is the last. It's only proved to be late enough for every bundle on a link to arrive.
 - The pipes, the limit on a line's length, starting and stopping the processes, and noticing that one has exited.
-- That there's a report after Ctrl-C or another signal. A very busy tick can lose it, as [REVIEWS.md](REVIEWS.md) shows.
+- That there's a whole report after Ctrl-C, SIGTERM or SIGHUP. It's only proved that the harness asks to catch those, with no time limit, from before the nodes start until the report is written.
 - That the deadline is neither early nor late, and that suspending the harness doesn't get a node blamed.
 - That what a node prints after its last acknowledgement isn't kept in memory, doesn't make another node's answer late, and leaves the report as it was.
 - The report's words and layout: how each fate and total is written, the routes and times, and the lines that name the nodes that are blamed.

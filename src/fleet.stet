@@ -10,7 +10,7 @@ import ./protocol { TickMessage }
 import ./round { Round }
 
 // How long a node that's being stopped has between SIGTERM and SIGKILL.
-pub const grace = 1s
+const grace = 1s
 
 type Member { output: LineReader, exit: ExitStatus? = none }
 

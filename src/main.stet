@@ -6,7 +6,7 @@ import cli
 import io
 import sockets
 import system
-import ./fleet
+import tasks
 import ./plan
 import ./rehearsal
 import ./report
@@ -24,9 +24,6 @@ Options is cli.Cli {
 
 type Deadline = Duration where it > 0s, "has to be more than 0s"
 type ByteLimit = Int where 1 <= it <= system.no_limit
-
-// How long after a signal the harness may take to stop its nodes.
-const cleanup_time = fleet.grace + 10s
 
 fn complain(exit_code: u8, message: Str) -> u8 {
   io.report(exit_code, "rehearse: {system.unquoted_line(message)}")
@@ -62,11 +59,14 @@ fn main() -> u8 {
   }
 
   // A signal only cuts the rehearsal short, so its bundles are still accounted for.
-  (outcome, received) = sockets.until_signal([:int, :term, :hup], cleanup_time, () => {
-    rehearsal.run(contact_plan, options.deadline, options.max_answer)
-  })
+  (exit_code, received) = sockets.until_signal([:int, :term, :hup], forever, () => {
+    outcome = rehearsal.run(contact_plan, options.deadline, options.max_answer)
+    tasks.uncanceled(forever, () => io.write_stdout(report.text(outcome)))
+    u8(if outcome.ending is :finished(_) { 0 } else { 1 })
+  }) catch e {
+    return complain(3, "the report was lost: {e}")
+  }
 
-  io.write_stdout(report.text(outcome)) catch e { return complain(3, "the report was lost: {e}") }
   if received is some(signal) { Signals.exit_with_signal(signal) }
-  if outcome.ending is :finished(_) { 0 } else { 1 }
+  exit_code
 }
