@@ -73,6 +73,13 @@ test "a node that won't exit is killed" {
   expect Exec.signals.has(:kill)
 }
 
+test "a node gets SIGTERM even if its message is still waiting to be written" {
+  var fleet = fleet_of([Script { steps: [:read_to_end, :sleep(24h)] }])
+  fleet.tell(0, TickMessage { tick: 0, node: "n0" })
+  fleet.stop()
+  expect Exec.signals.first() == :term
+}
+
 type Padding = Int where 0 <= it <= 60
 type PieceSize = Int where 1 <= it <= 100
 
