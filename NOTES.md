@@ -14,6 +14,8 @@
 11. Without sizes, rates or storage, a node's messages and the report say nothing of them.
 12. No bundle is put on a link from or to a node that's offline at that tick.
 13. In a plan without an `offline` line, the contacts alone decide which links are open.
+14. Once the nodes have started, no single SIGINT, SIGTERM or SIGHUP loses the report or any bundle in it.
+15. A node that keeps reading its messages is never stopped without SIGTERM and its second of grace.
 
 ## Other rules
 - The clock runs on until a bundle sent at the last moment of any contact could arrive. If the rehearsal stops early, a bundle on a link is reported as dropped.
@@ -44,4 +46,8 @@
 - A node that exits after acknowledging a tick is blamed at the next one. A line after the acknowledgement of any tick but the last is blamed at the tick in which it's read.
 - Once every node has acknowledged the last tick, they have the deadline's time to exit, even if they're still printing. One that fails after its last acknowledgement, or has to be stopped, is noted in the report, and the exit code is still 0.
 - What a node started is killed as soon as the node exits.
-- Stopping a node sends SIGTERM to it and what it started, and SIGKILL a second later. A node that has left its input pipe full gets SIGKILL at once, so that it can't act on part of a message.
+- Stopping a node sends SIGTERM to it and what it started, and SIGKILL a second later. A node that has left its input pipe full gets SIGKILL with no SIGTERM, so that it can't act on part of a message.
+- A node has left its pipe full if it makes no room in it for a second, once the harness begins to stop the nodes. The others get their SIGTERM after that second.
+- A node that's partway through reading a long message gets SIGTERM all the same. The rest is still written during its second of grace.
+- A signal that comes while the nodes are starting lets them all start, and then interrupts tick 0.
+- A signal that comes once every node has acknowledged the last tick cuts short their time to exit. The rehearsal still counts as finished, and a node that's stopped for the signal isn't noted.

@@ -53,6 +53,8 @@ A node should exit when its input ends. Whatever it prints after its own acknowl
 
 Up to that acknowledgement, the rehearsal stops, and the report names the node, if it misses the deadline, exits early, prints anything else on standard output, reuses an id, sends or drops a bundle that it doesn't hold, or holds more than its storage. It also stops if a line, with its newline, is longer than `--max-answer BYTES`, which is 64,000,000 by default. The harness may hold that much for each node, so lower it for a constellation of hundreds.
 
+When the harness stops a node, it sends SIGTERM, and SIGKILL a second later. Only a node that has stopped reading, and left its input pipe full, is killed without that warning.
+
 A node can log to standard error, which is the harness's own. **What a node started is killed as soon as the node exits,** so a logger such as `2> >(tee log)` can lose a crashing node's last lines. Write the log straight to a file instead:
 
     node sat sh -c 'exec python3 examples/router.py 2> sat.log'
@@ -138,6 +140,7 @@ The proofs stop at the pipes. A node counts as told once its line is queued for 
 - That rates and loads count a bundle at the size that its create gave, or at 1 if it gave none.
 - Which tick is the last. It's only proved to be late enough for every bundle on a link to arrive.
 - The pipes, the limit on a line's length, starting and stopping the processes, and noticing that one has exited.
+- That a node that keeps reading gets SIGTERM and its second of grace, however the rehearsal ends.
 - That there's a whole report after Ctrl-C, SIGTERM or SIGHUP. It's only proved that the harness asks to catch those, with no time limit, from before the nodes start until the report is written.
 - That the deadline is neither early nor late, and that suspending the harness doesn't get a node blamed.
 - That what a node prints after its last acknowledgement isn't kept in memory, doesn't make another node's answer late, and leaves the report as it was.

@@ -4,6 +4,7 @@ import exec { ExitStatus }
 import streams { LineReader }
 import system
 import tasks
+import unix
 import ./countdown { Countdown }
 import ./plan { Node, Tick }
 import ./protocol { TickMessage }
@@ -11,6 +12,9 @@ import ./round { Round }
 
 // How long a node that's being stopped has between SIGTERM and SIGKILL.
 const grace = 1s
+
+// How long a node that's being stopped has to make room in its input pipe, if that's full.
+const time_to_read = 1s
 
 type Member { output: LineReader, exit: ExitStatus? = none }
 
@@ -34,8 +38,12 @@ pub fn Fleet.start(nodes: [Node], max_line_bytes: Size) -> Fleet {
   }
 
   var processes = Children<Int>.new(system.no_limit)
-  starts =
+
+  // A start that was canceled partway would kill its node without warning.
+  starts = tasks.uncanceled(forever, () => {
     tasks.map(nodes, node => exec.start(exec.any_program(node.program, node.arguments), options))
+  })
+
   for node, started in take starts {
     if not processes.add(node, started, stop: exec.StopOptions { grace }) {
       panic("each node has a position of its own")
@@ -147,17 +155,20 @@ fn Fleet.handle(edit self, take event: children.Event<Int>, edit round: Round) {
 // Returns how each node ended, which is none if the task was canceled first.
 pub fn Fleet.finish(edit self, time: Duration) -> List<ExitStatus?> {
   for node in 0..@members.size { @processes.close(node) }
+  @wait_for_exits(time)
 
+  exits = @members.map(member => member.exit)
+  if is_canceled() { return exits }
+  @stop()
+  exits.map(exit => some(exit else :timed_out))
+}
+
+fn Fleet.wait_for_exits(edit self, time: Duration) {
   var countdown = Countdown.new(time, Clock.monotonic())
   while not @processes.is_empty() and not is_canceled() and not countdown.is_over() {
     countdown.advance_to(Clock.monotonic())
     @record_exits(countdown.next_wait())
   }
-
-  for node in 0..@members.size { @processes.set_time_limit(node, 0s) }
-  while not @processes.is_empty() and not is_canceled() { @record_exits(forever) }
-
-  @members.map(member => member.exit)
 }
 
 // Waits up to `time` for news of the nodes, and ignores what they print.
@@ -168,5 +179,64 @@ fn Fleet.record_exits(edit self, time: Duration) {
   }
 }
 
-// Stops the nodes that are still running, and waits until they're gone.
-pub fn Fleet.stop(edit self) { @processes.stop_all() }
+// Stops the nodes that are still running, and waits until they're gone, even in a canceled task.
+//
+// `Children.stop` kills a child at once if any of its input is unwritten, however fast it's
+// reading. So that's only for nodes that have left their pipes full, and the rest are signaled
+// here.
+pub fn Fleet.stop(edit self) {
+  tasks.uncanceled(forever, () => {
+    stuck = @find_stuck_nodes()
+    for node in stuck { @processes.stop(node) }
+
+    @signal(:term, except: stuck)
+    @signal(:cont, except: stuck)  // A node that's suspended can't act on SIGTERM.
+    @wait_for_exits(grace)
+    @signal(:kill, except: stuck)
+    @wait_for_exits(grace)
+    @processes.stop_all()  // This gives up in the end on one that can't be killed.
+  })
+}
+
+// The nodes whose input pipes are full, and stay so for `time_to_read`.
+fn Fleet.find_stuck_nodes(edit self) -> List<Int> {
+  var stuck = List.filled_by(@members.size, node => Int(node))
+  var countdown = Countdown.new(time_to_read, Clock.monotonic())
+  while not stuck.is_empty() and not countdown.is_over() {
+    countdown.advance_to(Clock.monotonic())
+
+    // This writes what fits. It also reads, since a node may have to print before it reads on.
+    @record_exits(0s)
+    stuck = @without_room(stuck, max(countdown.next_wait(), 1ms))
+  }
+
+  stuck
+}
+
+// Waits up to `time` for room in any of these nodes' input pipes, and returns those that have none.
+fn Fleet.without_room(self, nodes: [Int], time: Duration) -> List<Int> {
+  var open = List<Int>(), pipes = List<exec.Awaited>()
+  for node in nodes {
+    child = @processes.child(node) else continue
+    pipes.push(:writable(Exec.stream(child, :input) else continue))
+    open.push(node)
+  }
+
+  if open.is_empty() { return [] }
+  match tasks.limit_waits(time, () => Exec.wait_for_any(pipes)) {
+    :ready(positions) => for at in reverse positions { _ = open.remove(at) }
+    :timed_out | :canceled => {}
+    :unknown | :malformed => open.clear()  // The nodes get the benefit of the doubt.
+  }
+
+  open
+}
+
+// Signals the nodes that are still running, along with what they started.
+fn Fleet.signal(self, kind: unix.SignalKind, except: [Int]) {
+  for node in 0..@members.size {
+    if @processes.child(node) is some(child) and not except.has(node) {
+      _ = Exec.signal(child, kind, group: true)  // It fails if the node has just exited.
+    }
+  }
+}
