@@ -1,0 +1,58 @@
+#!/usr/bin/env python3
+"""Checks that a send doesn't get much slower because other links are open.
+
+One node does all the sending. Each plan is timed against the same sends with no other links, plus
+the same links with no sends.
+"""
+import itertools
+import os
+import subprocess
+import time
+
+BUNDLES = 200_000
+SENDER, RECEIVER, *OTHERS = [f"sat{number:03}" for number in range(200)]
+
+with open("idle.sh", "w") as file:
+    file.write('tick=0; while read -r _; do echo "{\\"ack\\":$tick}"; tick=$((tick + 1)); done')
+
+# At tick 0 it creates bundles and sends them all.
+with open("sender.py", "w") as file:
+    file.write("""
+import json, sys
+count, to = int(sys.argv[1]), sys.argv[2]
+for tick, line in enumerate(sys.stdin):
+    ids = [f"x{number}" for number in range(count if tick == 0 else 0)]
+    print(json.dumps({"ack": tick, "create": [{"id": id, "destination": to} for id in ids],
+                      "send": [{"id": id, "to": to} for id in ids]}), flush=True)
+""")
+
+
+def rehearse(count, to, lines, timeout=None):
+    """Returns the report, and the seconds that it took."""
+    with open("plan", "w") as file:
+        file.write(f"node {SENDER} python3 sender.py {count} {to}\nnode {RECEIVER} python3 sender.py 0 {to}\n")
+        file.writelines(f"node {name} sh idle.sh\n" for name in OTHERS)
+        file.writelines(f"{line}\n" for line in lines)
+
+    began = time.monotonic()
+    report = subprocess.run([os.environ["PROGRAM"], "plan", "--deadline", "60s"],
+                            check=True, stdout=subprocess.PIPE, timeout=timeout).stdout
+    return report, time.monotonic() - began
+
+
+def expect_as_quick(to, used, lines):
+    """`used` has those of the plan's lines that matter to the sends."""
+    expected, sending_time = rehearse(BUNDLES, to, used)
+    _, idle_time = rehearse(0, to, lines)
+    report, _ = rehearse(BUNDLES, to, lines, timeout=4 * (sending_time + idle_time))
+    assert report == expected
+
+
+def contact(one, other):
+    return f"contact {one} {other} from 0 to 0 delay 1"
+
+
+unused = [contact(*pair) for pair in itertools.combinations([SENDER] + OTHERS, 2)]
+link = contact(SENDER, RECEIVER)
+
+expect_as_quick(RECEIVER, [link], unused + [link])
