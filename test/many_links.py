@@ -55,4 +55,13 @@ def contact(one, other):
 unused = [contact(*pair) for pair in itertools.combinations([SENDER] + OTHERS, 2)]
 link = contact(SENDER, RECEIVER)
 
+# The link is open, wherever its contact is listed and whichever way round.
 expect_as_quick(RECEIVER, [link], unused + [link])
+expect_as_quick(RECEIVER, [link], [contact(RECEIVER, SENDER)] + unused)
+
+# It's closed or full, for each reason that there is. A contact that's unused keeps the last tick.
+for to, lines in [(RECEIVER, []), ("nowhere", []), (SENDER, []),
+                  (RECEIVER, [f"contact {SENDER} {RECEIVER} from 1 to 1 delay 1"]),
+                  (RECEIVER, [link, f"offline {RECEIVER} from 0 to 0"]),
+                  (RECEIVER, [f"{link} rate 1"])]:
+    expect_as_quick(to, unused[-1:] + lines, unused + lines)
