@@ -3,7 +3,8 @@ part proofs/network
 
 import ./loads { Loads, differ_only_for }
 import ./plan {
-  ByteCount, Contact, Name, Node, Outage, Plan, Tick, are_online, has_node, is_offline,
+  ByteCount, Contact, Name, Node, Outage, Plan, Tick, are_online, can_talk, has_node, is_offline,
+  none_overlap,
 }
 import ./radios { Radios }
 import ./timetable { Timetable }
@@ -270,6 +271,22 @@ fn open_links(timetable: Timetable, radios: Radios) -> List<Contact> {
   open
 }
 
+// A pair's contacts never overlap, so only the latest to have opened can still be open.
+fn open_link(timetable: Timetable, radios: Radios, from: Name, to: Name) -> read Contact? {
+  proved require radios.now == timetable.now and none_overlap(timetable.contacts)
+  claim if result is some(link) {
+    timetable.contacts.has(link) and can_talk(link, from, to, timetable.now)
+  }
+
+  claim (result is not none)
+    == (are_online(radios.outages, from, to, radios.now)
+      and any contact in timetable.contacts { can_talk(contact, from, to, timetable.now) })
+
+  contact = try timetable.latest_contact(from, to)
+  if not contact.is_open(timetable.now) or radios.is_off(from) or radios.is_off(to) { return none }
+  contact
+}
+
 // Whether `parcels` has each bundle that's due now just once, for the right node, and no other.
 pub spec fn are_due(parcels: [Parcel], network: Network) -> Bool {
   every parcel in parcels {
@@ -386,8 +403,7 @@ pub fn Network.send(edit self, from: Name, id: Name, to: Name, payload: Str) {
   edit bundle = @bundles.get(id) else fail Refusal.not_held
   if not bundle.is_in_hand(from, @now) { fail Refusal.not_held }
 
-  link = @open.first_where(contact => contact.joins(from, to))
-  proof finds_the_link(@plan, @open, from, to, @now)
+  link = open_link(@timetable, @radios, from, to)
   prove link?.delay == @plan.delay(from, to, @now) and link?.rate == @plan.rate(from, to, @now)
   is_full = link is some(open) and not @traffic.admit(open, from, to, bundle.size())
   if link is some(contact) and not is_full {

@@ -23,9 +23,12 @@ pub data Contact { a: Name, b: Name, first: Tick, last: Tick, delay: Int, rate: 
 
 pub fn Contact.is_open(self, tick: Int) -> Bool { @first <= tick <= @last }
 
-pub fn Contact.joins(self, one: Str, other: Str) -> Bool {
-  (@a == one and @b == other) or (@a == other and @b == one)
+// Two nodes, in an order that doesn't depend on which was named first.
+pub fn pair_of(one: Name, other: Name) -> (Text, Text) {
+  if one < other { (one, other) } else { (other, one) }
 }
+
+pub fn Contact.pair(self) -> (Text, Text) { pair_of(@a, @b) }
 
 // The node is offline at every tick from `first` to `last`, inclusive.
 pub data Outage { node: Name, first: Tick, last: Tick } where first <= last
@@ -52,6 +55,12 @@ spec fn overlap(one: Contact, other: Contact) -> Bool {
     and other.first <= one.last
 }
 
+pub spec fn none_overlap(contacts: [Contact]) -> Bool {
+  every i in 0..contacts.size {
+    every j in 0..i { not overlap(contacts[i], contacts[j]) }
+  }
+}
+
 pub spec fn has_node(nodes: [Node], name: Name) -> Bool {
   any node in nodes { node.name == name }
 }
@@ -68,9 +77,7 @@ pub type Plan {
   }
 
   // No two contacts overlap, so an open link has just one delay and one rate.
-  claim every i in 0..@contacts.size {
-    every j in 0..i { not overlap(@contacts[i], @contacts[j]) }
-  }
+  claim none_overlap(@contacts)
 
 // The delay of the link between two nodes at `tick`, which is none if it's closed. It's open just
 // when they have a contact and both are online.
@@ -282,11 +289,6 @@ fn check_offline_nodes_exist(nodes: Map<Text, Node>, outages: [NumberedOutage]) 
       fail InvalidPlan { line, reason: "there's no node {outage.node}" }
     }
   }
-}
-
-// The contact's nodes, in an order that doesn't depend on how the plan wrote them.
-fn Contact.pair(self) -> (Text, Text) {
-  if @a < @b { (@a, @b) } else { (@b, @a) }
 }
 
 spec fn are_apart(contacts: [NumberedContact]) -> Bool {

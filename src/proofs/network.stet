@@ -1,13 +1,6 @@
 // Lemmas for the claims in network.stet.
 part of network
 
-proof fn finds_the_link(plan: Plan, open: [Contact], from: Name, to: Name, tick: Tick) {
-  require open == links_at(plan.contacts, plan.outages, tick)
-
-  spec link = open.first_where(contact => contact.joins(from, to))
-  claim link?.delay == plan.delay(from, to, tick) and link?.rate == plan.rate(from, to, tick)
-}
-
 // What the parcel adds to the node's load when it's handed over.
 spec fn bytes_brought(parcel: Parcel, bundles: Map<Name, Bundle>, node: Name) -> Int {
   bundle = bundles.get(parcel.id) else return 0
