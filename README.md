@@ -142,6 +142,7 @@ The proofs stop at the pipes. A node counts as told once its line is queued for 
 - The pipes, the limit on a line's length, starting and stopping the processes, and noticing that one has exited.
 - That a node that keeps reading gets SIGTERM and its second of grace, however the rehearsal ends.
 - That there's a whole report after Ctrl-C, SIGTERM or SIGHUP. It's only proved that the harness asks to catch those, with no time limit, from before the nodes start until the report is written.
+- That a send doesn't get much slower because other links are open.
 - That the deadline is neither early nor late, and that suspending the harness doesn't get a node blamed.
 - That what a node prints after its last acknowledgement isn't kept in memory, doesn't make another node's answer late, and leaves the report as it was.
 - The report's words and layout: how each fate and total is written, the routes and times, and the lines that name the nodes that are blamed.
@@ -150,4 +151,4 @@ The proofs stop at the pipes. A node counts as told once its line is queued for 
 - That `offline` lines add nothing to messages or reports, and don't change the last tick.
 - That the whole report is the same whichever node answers first. It's only proved that one node's line can't affect another's answer, and that answers are carried out in the plan's order. If a node prints an extra line before its last acknowledgement, the report can depend on when that's read.
 
-Simulated rehearsals run random plans with random sizes, rates, storage, outages and routing, with processes that fail, with stalls, and with several nodes that do wrong at once. They check the tick order and count the bundles at every step from the nodes' side, and compare the report with one that's worked out from what the nodes said. The scripts in test/ run real processes.
+Simulated rehearsals run random plans with random sizes, rates, storage, outages and routing, with processes that fail, with stalls, and with several nodes that do wrong at once. They check the tick order and count the bundles at every step from the nodes' side, and compare the report with one that's worked out from what the nodes said. The scripts in test/ run real processes, and slow/busy.py runs the busiest plans, which take minutes.
