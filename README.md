@@ -21,6 +21,8 @@ TOOK is the ticks from creation to delivery, RETURNS counts sends over a closed 
 
 `--deadline 500ms` sets the real time that the nodes have to acknowledge each tick. It's 10s by default, and at tick 0 it includes their start-up. The exit code is 0 if the rehearsal finished, 1 if a node stopped it, 2 if the plan or an option is wrong, and 3 if the report couldn't be written.
 
+**The harness's own reading takes real time.** So huge answers, or floods of output from many nodes, can use up a short deadline or the time to exit, and a node that did nothing wrong is then named.
+
 After Ctrl-C, SIGTERM or SIGHUP, the nodes are stopped and the report covers the ticks so far, however long it takes to prepare or write. The harness then ends by that signal. **A second Ctrl-C may end it at once, without a report.**
 
 ## The plan
@@ -55,7 +57,9 @@ Up to that acknowledgement, the rehearsal stops, and the report names the node, 
 
 When the harness stops a node, it sends SIGTERM, and SIGKILL a second later. Only a node that has stopped reading, and left its input pipe full, is killed without that warning.
 
-A node can log to standard error, which is the harness's own. **What a node started is killed as soon as the node exits,** so a logger such as `2> >(tee log)` can lose a crashing node's last lines. Write the log straight to a file instead:
+A node can log to standard error, which is the harness's own. **A paused reader of standard error, such as a pager, holds up a node that logs,** which may then miss the deadline.
+
+**What a node started is killed as soon as the node exits,** so a logger such as `2> >(tee log)` can lose a crashing node's last lines. Write the log straight to a file instead:
 
     node sat sh -c 'exec python3 examples/router.py 2> sat.log'
 
