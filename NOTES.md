@@ -48,6 +48,7 @@
 - What a node started is killed as soon as the node exits.
 - Stopping a node sends SIGTERM to it and what it started, and SIGKILL a second later. A node that has left its input pipe full gets SIGKILL with no SIGTERM, so that it can't act on part of a message.
 - A node has left its pipe full if it makes no room in it for a second, once the harness begins to stop the nodes. A pipe only gets room a page at a time, so that includes a node that reads less than about 4 KB a second. The others get their SIGTERM after that second.
+- Before SIGTERM, the nodes have a tenth of a second to get through their latest message. What they answer to it then is ignored.
 - A node that's partway through reading a long message gets SIGTERM all the same. The rest is still written during its second of grace.
 - A signal that comes while the nodes are starting lets them all start, and then interrupts tick 0.
 - A signal that comes once every node has acknowledged the last tick cuts short their time to exit. The rehearsal still counts as finished, and a node that's stopped for the signal isn't noted.

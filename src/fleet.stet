@@ -16,6 +16,10 @@ const grace = 1s
 // How long a node that's being stopped has to make room in its input pipe, if that's full.
 const time_to_read = 1s
 
+// How long a node has to get through its latest message before SIGTERM. A Python program doesn't
+// act on a signal that comes just as it goes back to waiting for input.
+const time_to_settle = 100ms
+
 type Member { output: LineReader, exit: ExitStatus? = none }
 
 pub type Fleet {
@@ -189,6 +193,7 @@ pub fn Fleet.stop(edit self) {
     stuck = @find_stuck_nodes()
     for node in stuck { @processes.stop(node) }
 
+    @wait_for_exits(time_to_settle)
     @signal(:term, except: stuck)
     @signal(:cont, except: stuck)  // A node that's suspended can't act on SIGTERM.
     @wait_for_exits(grace)

@@ -80,6 +80,13 @@ test "a node gets SIGTERM even if its message is still waiting to be written" {
   expect Exec.signals.first() == :term
 }
 
+test "a quick node gets through its latest message before it's signaled" {
+  var fleet = fleet_of([Script { steps: [told, :sleep(50ms), ack(0)], code: 7 }])
+  fleet.tell(0, TickMessage { tick: 0, node: "n0" })
+  fleet.stop()
+  expect fleet.members[0].exit == :exited(7) and not Exec.signals.has(:term)
+}
+
 type Padding = Int where 0 <= it <= 60
 type PieceSize = Int where 1 <= it <= 100
 
