@@ -45,6 +45,55 @@ test "a rehearsal that finishes prints its report and exits with 0" {
   })
 }
 
+test "a bundle that a node addresses to itself is only delivered if it comes back over a link" {
+  with_plan("node a a\nnode b b\ncontact a b from 0 to 1 delay 1", () => {
+    sends = `{"ack":0,"create":[{"id":"x","destination":"a"},{"id":"y","destination":"a"}],"send":[{"id":"x","to":"b","payload":"out"},{"id":"y","to":"a"}]}`
+    sends_back = `{"ack":1,"send":[{"id":"x","to":"a","payload":"back"}]}`
+    scripted.register("a", [sends, `{"ack":1}`, `{"ack":2}`])
+    scripted.register("b", [`{"ack":0}`, sends_back, `{"ack":2}`])
+    stdout = """
+      The rehearsal finished at tick 2.
+
+      BUNDLE  SOURCE  DESTINATION  CREATED  FATE            TOOK  RETURNS  ROUTE
+      x       a       a            0        delivered at 2  2     0        a [0-1] b [1-2] a
+      y       a       a            0        held by a       -     1        a
+
+      Bundles: 2 created, 1 delivered, 1 held, 0 dropped
+      Delivery time in ticks: shortest 2, mean 2.0, longest 2
+
+      """
+    expect run_command("plan") == CommandResult { stdout }
+    expect scripted.was_told(0, 1, `"returned":[{"id":"y","to":"a","payload":""}]`)
+    expect scripted.was_told(1, 1, `"from":"a","payload":"out"`)
+    expect scripted.was_told(0, 2, `"from":"b","payload":"back"`)
+  })
+}
+
+test "in the tick that stops a rehearsal, all is carried out but what's refused or mistimed" {
+  with_plan("node a a\nnode b b\nnode c c\ncontact a b from 0 to 1 delay 1", () => {
+    slow: List<ScriptStep> = [:sleep(300ms)]
+    creates_x = answer(`{"ack":0,"create":[{"id":"x","destination":"c"}]}`)
+    Exec.register("a", Script { steps: slow + creates_x + [:read_to_end] })
+    scripted.register("b", [
+      `{"ack":0,"create":[{"id":"x","destination":"a"},{"id":"w","destination":"a"}]}`,
+    ])
+    scripted.register("c", [`{"ack":1,"create":[{"id":"v","destination":"a"}]}`])
+    stdout = """
+      The rehearsal stopped at tick 0.
+        Node b tried to create bundle x, but that id is taken.
+        Node c acknowledged tick 1 instead.
+
+      BUNDLE  SOURCE  DESTINATION  CREATED  FATE       TOOK  RETURNS  ROUTE
+      x       a       c            0        held by a  -     0        a
+      w       b       a            0        held by b  -     0        b
+
+      Bundles: 2 created, 0 delivered, 2 held, 0 dropped
+
+      """
+    expect run_command("plan") == CommandResult { exit_code: 1, stdout }
+  })
+}
+
 test "a node that misses the deadline is named, and the exit code is 1" {
   with_plan(one_contact, () => {
     register_nodes(pause: 3s)
@@ -82,6 +131,21 @@ test "--max-answer limits a node's line, with its newline" {
     expect run_command("plan --max-answer 78").stdout.lines()[1]
       == "  Node a printed a line of more than 78 bytes (see --max-answer)."
     expect run_command("plan --max-answer 0").exit_code == 2
+  })
+}
+
+test "--max-answer counts the spaces in a line" {
+  with_plan("node a a\nnode b b", () => {
+    scripted.register("a", [`{"ack":0}`])
+    scripted.register("b", [`{"ack": 0}`])
+    stdout = """
+      The rehearsal stopped at tick 0.
+        Node b printed a line of more than 10 bytes (see --max-answer).
+
+      No bundles were created.
+
+      """
+    expect run_command("plan --max-answer 10") == CommandResult { exit_code: 1, stdout }
   })
 }
 

@@ -163,6 +163,23 @@ test offline_refusal {
   "a from 0 to 9223372036854775808" => "3: expected a whole number of ticks, but found `9223372036854775808`"
 }
 
+test "two contacts can't overlap even while one of their nodes is offline" {
+  lines = "contact a b from 5 to 9 delay 1\noffline b from 0 to 9\ncontact b a from 0 to 5 delay 2"
+  expect refusal(two_nodes + lines) == "5: the contact overlaps the one on line 3"
+}
+
+test "an unknown node is reported for storage, then for an outage, then for a contact" {
+  text = "node a router\ncontact a mars from 0 to 1 delay 1\noffline venus from 0 to 1\n"
+  expect refusal(text + "storage pluto 10") == "4: there's no node pluto"
+  expect refusal(text) == "3: there's no node venus"
+}
+
+test "a contact's unknown node is reported ahead of an overlap on an earlier line" {
+  overlapping = "contact a b from 0 to 1 delay 1\ncontact a b from 1 to 2 delay 1\n"
+  expect refusal(two_nodes + overlapping + "contact mars a from 0 to 1 delay 1")
+    == "5: there's no node mars"
+}
+
 table Pair | words: Str | id: Int {
   ab       | "a b"      | 0
   ba       | "b a"      | 0

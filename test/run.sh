@@ -100,6 +100,51 @@ expect_text out 'The rehearsal was interrupted at tick 1.'
 expect_text out 'held by stuck'
 expect_gone sleeper
 
+# A node that has missed the deadline still has time to save its work.
+cat > saves.sh <<'END'
+trap 'sleep 0.2; echo saved >&2; exit 0' TERM
+read -r message
+sleep 100 &
+wait
+END
+cat > saves.plan <<'END'
+node good python3 examples/router.py
+node late sh saves.sh
+contact good late from 0 to 1 delay 1
+END
+
+expect_exit 1 "$PROGRAM" saves.plan --deadline 4s
+expect_text err saved
+diff - out <<'END'
+The rehearsal stopped at tick 0.
+  Node late missed the acknowledgement deadline.
+
+No bundles were created.
+END
+
+# A node that outstays the last tick is noted, even if it then exits with 0 on SIGTERM.
+cat > lingers.sh <<'END'
+trap "$1" TERM
+read -r message
+echo '{"ack":0}'
+sleep 100 &
+wait
+END
+cat > lingers.plan <<'END'
+node ignores sh lingers.sh ''
+node obeys sh lingers.sh 'exit 0'
+node good python3 examples/router.py
+END
+
+expect_exit 0 "$PROGRAM" lingers.plan --deadline 4s
+diff - out <<'END'
+The rehearsal finished at tick 0.
+  After that, node ignores didn't exit in time, and was stopped.
+  After that, node obeys didn't exit in time, and was stopped.
+
+No bundles were created.
+END
+
 cat > broken.plan <<'END'
 node absent ./no-such-program
 node crashes sh -c 'echo out of fuel >&2; exit 7'
