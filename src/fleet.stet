@@ -60,7 +60,7 @@ pub fn Fleet.start(nodes: [Node], max_line_bytes: Size) -> Fleet {
 
 pub fn Fleet.size(self) -> Size { @members.size }
 
-// Queues the message, which `collect` then writes.
+// Queues the message. It's written by `listen`, whether that's for `collect` or to stop the nodes.
 pub fn Fleet.tell(edit self, node: Int, message: TickMessage) {
   claim before Children<Int>.send(_, to, bytes) { to == node and bytes == message.line().bytes }
   claim Children<Int>.send.calls.size == 1
@@ -99,13 +99,14 @@ pub fn Fleet.collect(edit self, tick: Tick, deadline: Duration, is_last: Bool) -
   while round.is_waiting() and not is_canceled() {
     // The pipes are read once more after time is up, so an answer that's waiting there counts.
     countdown.advance_to(Clock.monotonic())
-    @listen(if @paused.is_empty() { countdown.next_wait() } else { 0s }, edit round)
+    time = if @paused.is_empty() { countdown.next_wait() } else { 0s }
+    for event in take @listen(time) { @handle(event, edit round) }
 
     // Ignored output is still read, so that its node can carry on. But it's read from one node at a
     // time, with a look at the answers in between, or a flood of it would make those late.
     if @paused.pop_front() is some(node) {
       @processes.pause(node, :output, false)
-      @listen(0s, edit round)
+      for event in take @listen(0s) { @handle(event, edit round) }
     }
 
     if countdown.is_over() { round.expire() }
@@ -120,10 +121,18 @@ fn is_canceled() -> Bool { tasks.is_canceled() }
 
 pub spec fn was_canceled() -> Bool { is_canceled returned true }
 
-// Waits up to `time` for news of the nodes, and records it in the round.
-fn Fleet.listen(edit self, time: Duration, edit round: Round) {
+// Writes what fits of the queued messages, and waits up to `time` for news of the nodes. An exit is
+// put on record here, so a caller that doesn't care what they print can ignore the result.
+fn Fleet.listen(edit self, time: Duration) -> List<children.Event<Int>> {
   tasks.limit_waits(time, () => @processes.wait())
-  while @processes.next() is some(event) { @handle(event, edit round) }
+
+  var events = List<children.Event<Int>>()
+  while @processes.next() is some(event) {
+    if event is :exited(node, result) { @members[node].exit = result.status }
+    events.push(event)
+  }
+
+  events
 }
 
 fn Fleet.handle(edit self, take event: children.Event<Int>, edit round: Round) {
@@ -147,10 +156,7 @@ fn Fleet.handle(edit self, take event: children.Event<Int>, edit round: Round) {
         round.cut_off(node, @max_line_bytes)
       }
     }
-    :exited(node, result) => {
-      @members[node].exit = result.status
-      round.give_up_on(node, :ended(result.status))
-    }
+    :exited(node, result) => round.give_up_on(node, :ended(result.status))
     :error(_, _) | :writable(_) => {}  // Errors aren't piped, and a queue is never full.
   }
 }
@@ -171,15 +177,7 @@ fn Fleet.wait_for_exits(edit self, time: Duration) {
   var countdown = Countdown.new(time, Clock.monotonic())
   while not @processes.is_empty() and not is_canceled() and not countdown.is_over() {
     countdown.advance_to(Clock.monotonic())
-    @record_exits(countdown.next_wait())
-  }
-}
-
-// Waits up to `time` for news of the nodes, and ignores what they print.
-fn Fleet.record_exits(edit self, time: Duration) {
-  tasks.limit_waits(time, () => @processes.wait())
-  while @processes.next() is some(event) {
-    if event is :exited(node, result) { @members[node].exit = result.status }
+    _ = @listen(countdown.next_wait())
   }
 }
 
@@ -211,7 +209,7 @@ fn Fleet.find_stuck_nodes(edit self) -> List<Int> {
     countdown.advance_to(Clock.monotonic())
 
     // This writes what fits. It also reads, since a node may have to print before it reads on.
-    @record_exits(0s)
+    _ = @listen(0s)
     stuck = @without_room(stuck, max(countdown.next_wait(), 1ms))
   }
 
