@@ -1,4 +1,6 @@
 // The nodes' processes. A node is known here by its position in the plan.
+part stopping
+
 import children { Children }
 import exec { ExitStatus }
 import streams { LineReader }
@@ -9,16 +11,6 @@ import ./countdown { Countdown }
 import ./plan { Node, Tick }
 import ./protocol { TickMessage }
 import ./round { Round }
-
-// How long a node that's being stopped has between SIGTERM and SIGKILL.
-const grace = 1s
-
-// How long a node that's being stopped has to make room in its input pipe, if that's full.
-const time_to_read = 1s
-
-// How long a node has to get through its latest message before SIGTERM. A Python program doesn't
-// act on a signal that comes just as it goes back to waiting for input.
-const time_to_settle = 100ms
 
 type Member { output: LineReader, exit: ExitStatus? = none }
 
@@ -49,7 +41,7 @@ pub fn Fleet.start(nodes: [Node], max_line_bytes: Size) -> Fleet {
   })
 
   for node, started in take starts {
-    if not processes.add(node, started, stop: exec.StopOptions { grace }) {
+    if not processes.add(node, started, stop: fallback_stop) {
       panic("each node has a position of its own")
     }
   }
@@ -158,88 +150,5 @@ fn Fleet.handle(edit self, take event: children.Event<Int>, edit round: Round) {
     }
     :exited(node, result) => round.give_up_on(node, :ended(result.status))
     :error(_, _) | :writable(_) => {}  // Errors aren't piped, and a queue is never full.
-  }
-}
-
-// Ends each node's input, which asks it to exit, and stops any that's still running after `time`.
-// Returns how each node ended, which is none if the task was canceled first.
-pub fn Fleet.finish(edit self, time: Duration) -> List<ExitStatus?> {
-  for node in 0..@members.size { @processes.close(node) }
-  @wait_for_exits(time)
-
-  exits = @members.map(member => member.exit)
-  if is_canceled() { return exits }
-  @stop()
-  exits.map(exit => some(exit else :timed_out))
-}
-
-fn Fleet.wait_for_exits(edit self, time: Duration) {
-  var countdown = Countdown.new(time, Clock.monotonic())
-  while not @processes.is_empty() and not is_canceled() and not countdown.is_over() {
-    countdown.advance_to(Clock.monotonic())
-    _ = @listen(countdown.next_wait())
-  }
-}
-
-// Stops the nodes that are still running, and waits until they're gone, even in a canceled task.
-//
-// `Children.stop` kills a child at once if any of its input is unwritten, however fast it's
-// reading. So that's only for nodes that have left their pipes full, and the rest are signaled
-// here.
-pub fn Fleet.stop(edit self) {
-  tasks.uncanceled(forever, () => {
-    stuck = @find_stuck_nodes()
-    for node in stuck { @processes.stop(node) }
-
-    @wait_for_exits(time_to_settle)
-    @signal(:term, except: stuck)
-    @signal(:cont, except: stuck)  // A node that's suspended can't act on SIGTERM.
-    @wait_for_exits(grace)
-    @signal(:kill, except: stuck)
-    @wait_for_exits(grace)
-    @processes.stop_all()  // This gives up in the end on one that can't be killed.
-  })
-}
-
-// The nodes whose input pipes are full, and stay so for `time_to_read`.
-fn Fleet.find_stuck_nodes(edit self) -> List<Int> {
-  var stuck = List.filled_by(@members.size, node => Int(node))
-  var countdown = Countdown.new(time_to_read, Clock.monotonic())
-  while not stuck.is_empty() and not countdown.is_over() {
-    countdown.advance_to(Clock.monotonic())
-
-    // This writes what fits. It also reads, since a node may have to print before it reads on.
-    _ = @listen(0s)
-    stuck = @without_room(stuck, max(countdown.next_wait(), 1ms))
-  }
-
-  stuck
-}
-
-// Waits up to `time` for room in any of these nodes' input pipes, and returns those that have none.
-fn Fleet.without_room(self, nodes: [Int], time: Duration) -> List<Int> {
-  var open = List<Int>(), pipes = List<exec.Awaited>()
-  for node in nodes {
-    child = @processes.child(node) else continue
-    pipes.push(:writable(Exec.stream(child, :input) else continue))
-    open.push(node)
-  }
-
-  if open.is_empty() { return [] }
-  match tasks.limit_waits(time, () => Exec.wait_for_any(pipes)) {
-    :ready(positions) => for at in reverse positions { _ = open.remove(at) }
-    :timed_out | :canceled => {}
-    :unknown | :malformed => open.clear()  // The nodes get the benefit of the doubt.
-  }
-
-  open
-}
-
-// Signals the nodes that are still running, along with what they started.
-fn Fleet.signal(self, kind: unix.SignalKind, except: [Int]) {
-  for node in 0..@members.size {
-    if @processes.child(node) is some(child) and not except.has(node) {
-      _ = Exec.signal(child, kind, group: true)  // It fails if the node has just exited.
-    }
   }
 }
