@@ -70,6 +70,7 @@ test "a node that won't exit is killed" {
   var fleet = fleet_of([Script { steps: [told, ack(0), :sleep(24h)], ignores_signals: true }])
   expect fleet.play(0) == [none]
   expect fleet.finish(10s) == [:timed_out]
+  fleet.stop()
   expect Exec.signals.has(:kill)
 }
 

@@ -36,7 +36,7 @@ pub fn run(plan: Plan, deadline: Duration, max_line_bytes: Size) -> Outcome {
 
   var fleet = Fleet.start(plan.nodes, max_line_bytes)
   outcome = play(plan, edit fleet, deadline)
-  fleet.stop()
+  fleet.stop()  // However the rehearsal ended, some nodes may still be running.
   outcome
 }
 

@@ -18,16 +18,15 @@ const time_to_die = 1s
 // any of a node's input is unwritten, however fast it's reading, so it can't be used for them all.
 const fallback_stop = exec.StopOptions { grace }
 
-// Ends each node's input, which asks it to exit, and stops any that's still running after `time`.
-// Returns how each node ended, which is none if the task was canceled first.
+// Ends each node's input, which asks it to exit, and waits up to `time` for that. Returns how each
+// node ended. One that's still running has timed out, or is none if the task was canceled first,
+// and is left for `stop`.
 pub fn Fleet.finish(edit self, time: Duration) -> List<ExitStatus?> {
   for node in 0..@members.size { @processes.close(node) }
   @wait_for_exits(time)
 
   exits = @members.map(member => member.exit)
-  if is_canceled() { return exits }
-  @stop()
-  exits.map(exit => some(exit else :timed_out))
+  if is_canceled() { exits } else { exits.map(exit => some(exit else :timed_out)) }
 }
 
 // Stops the nodes that are still running, and waits until they're gone, even in a canceled task.
