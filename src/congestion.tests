@@ -1,7 +1,7 @@
 // Whole rehearsals with sizes, rates and storage, on a simulated machine with scripted nodes.
 import exec { Script }
 import server/scenarios { CommandResult, run_command }
-import ./scripted { answering, idle, register, was_told, with_plan }
+import ./scripted { answering, idle, one_contact, reads_message, register, was_told, with_plan }
 
 with scenarios
 
@@ -135,7 +135,7 @@ test "a second storage line for one node is a wrong plan" {
 }
 
 test "a load above the storage stops even the last tick, and is reported after a stray line" {
-  plan = "node a a\nnode b b\ncontact a b from 0 to 0 delay 1\nstorage a 1000"
+  plan = "{one_contact}\nstorage a 1000"
   creates = `"create":[{"id":"x","destination":"a","size":1001}]`
   overloaded = "  Node a holds 1001 bytes, but has storage for 1000.\n\n"
   with_plan(plan, () => {
@@ -253,7 +253,7 @@ test "a load is reported after the node's other faults, and only if it acknowled
       `{"ack":0,"create":[{"id":"x","destination":"c","size":20},{"id":"y","destination":"b","size":30}],"send":[{"id":"x","to":"b"},{"id":"y","to":"c"}]}`,
       `{"ack":1,"create":[{"id":"z","destination":"a","size":11}],"drop":[{"id":"x"}]}`,
     ])
-    Exec.register("b", Script { steps: answering(idle(1)) + [:read_until("\n")], code: 5 })
+    Exec.register("b", Script { steps: answering(idle(1)) + [reads_message], code: 5 })
     register("c", idle(2))
     stdout = """
       The rehearsal stopped at tick 1.

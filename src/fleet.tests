@@ -1,13 +1,10 @@
 import exec { FakeExec, FakeStreams, Script, ScriptStep, Scripts }
 import ./round { Problem }
+import ./scripted { ack, answering, idle, reads_message }
 
 with Exec, Scripts = FakeExec.new(), Net = FakeStreams.new()
 
 const max_line_bytes = 40
-
-const told: ScriptStep = :read_until("\n")
-
-fn ack(tick: Int) -> ScriptStep { :stdout("\{\"ack\":{tick}}\n") }
 
 // Starts a node for each script.
 fn fleet_of(scripts: [Script]) -> Fleet {
@@ -29,7 +26,7 @@ fn Fleet.play(edit self, tick: Tick) -> List<Problem?> {
 }
 
 test "nodes work at the same time, and each tick has a deadline of its own" {
-  slow = Script { steps: [told, :sleep(9s), ack(0), told, :sleep(9s), ack(1), :read_to_end] }
+  slow = Script { steps: answering(idle(2), pause: 9s) + [:read_to_end] }
   var fleet = fleet_of([slow, slow])
   expect fleet.play(0) == [none, none] and fleet.play(1) == [none, none]
   expect fleet.finish(10s) == [:exited(0), :exited(0)]
@@ -37,14 +34,14 @@ test "nodes work at the same time, and each tick has a deadline of its own" {
 
 test "a node that answers after the deadline has missed it" {
   var fleet = fleet_of([
-    Script { steps: [told, :sleep(10_100ms), ack(0), :read_to_end] },
-    Script { steps: [told, :sleep(9_900ms), ack(0), :read_to_end] },
+    Script { steps: answering(idle(1), pause: 10_100ms) + [:read_to_end] },
+    Script { steps: answering(idle(1), pause: 9_900ms) + [:read_to_end] },
   ])
   expect fleet.play(0) == [:missed_deadline, none]
 }
 
 test "an answer may come in pieces, but they don't put the deadline off" {
-  pieces: List<ScriptStep> = [told, :stdout(`{"ack"`), :sleep(6s), :stdout(":0")]
+  pieces: List<ScriptStep> = [reads_message, :stdout(`{"ack"`), :sleep(6s), :stdout(":0")]
   var fleet = fleet_of([
     Script { steps: pieces + [:stdout("}\r\n"), :read_to_end] },
     Script { steps: pieces + [:sleep(6s), :stdout("}\n"), :read_to_end] },
@@ -54,8 +51,8 @@ test "an answer may come in pieces, but they don't put the deadline off" {
 
 test "a node that acknowledges and then exits fails the next tick, however soon that's noticed" {
   var fleet = fleet_of([
-    Script { steps: [told, ack(0), :sleep(each(0s, 5s))], code: 3 },
-    Script { steps: [told, :sleep(1s), ack(0), told, ack(1), :read_to_end] },
+    Script { steps: answering(idle(1)) + [:sleep(each(0s, 5s))], code: 3 },
+    Script { steps: answering([ack(0)], pause: 1s) + answering([ack(1)]) + [:read_to_end] },
   ])
   expect fleet.play(0) == [none, none]
   expect fleet.play(1) == [:ended(:exited(3)), none]
@@ -67,7 +64,8 @@ test "a program that can't be run fails the first tick" {
 }
 
 test "a node that won't exit is killed" {
-  var fleet = fleet_of([Script { steps: [told, ack(0), :sleep(24h)], ignores_signals: true }])
+  var fleet =
+    fleet_of([Script { steps: answering(idle(1)) + [:sleep(24h)], ignores_signals: true }])
   expect fleet.play(0) == [none]
   expect fleet.finish(10s) == [:timed_out]
   fleet.stop()
@@ -82,7 +80,7 @@ test "a node gets SIGTERM even if its message is still waiting to be written" {
 }
 
 test "a quick node gets through its latest message before it's signaled" {
-  var fleet = fleet_of([Script { steps: [told, :sleep(50ms), ack(0)], code: 7 }])
+  var fleet = fleet_of([Script { steps: answering(idle(1), pause: 50ms), code: 7 }])
   fleet.tell(0, TickMessage { tick: 0, node: "n0" })
   fleet.stop()
   expect fleet.members[0].exit == :exited(7) and not Exec.signals.has(:term)
@@ -95,12 +93,12 @@ type PieceSize = Int where 1 <= it <= 100
 data Output { padding: Padding, is_ended: Bool, extra: Padding, piece_size: PieceSize }
 
 fn Output.first_line(self) -> Text {
-  `{"ack":0}` + " ".repeat(@padding) + if @is_ended { "\n" } else { " ".repeat(@extra) }
+  ack(0) + " ".repeat(@padding) + if @is_ended { "\n" } else { " ".repeat(@extra) }
 }
 
 fn Output.script(self) -> Script {
   text = @first_line() + if @is_ended { " ".repeat(@extra) } else { "" }
-  var steps: List<ScriptStep> = [told]
+  var steps: List<ScriptStep> = [reads_message]
   for piece in text.bytes.chunks(@piece_size) {
     steps += [:stdout(piece.utf8_lossy()), :sleep(1ms)]
   }

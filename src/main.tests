@@ -1,30 +1,17 @@
 // These tests run the real main on a simulated machine, with nodes that follow scripts.
 import exec { Script, ScriptStep }
 import server/scenarios { CommandResult, run_command, start_command, wait }
-import ./scripted
+import ./scripted {
+  ack, answering, idle, one_contact, reads_message, register, sends_x, was_told, with_plan,
+}
 
 with scenarios
 
-const one_contact = """
-  node a router --name a
-  node b 'other router'
-  contact a b from 0 to 0 delay 1
-  """
-
-const sends_x = `{"ack":0,"create":[{"id":"x","destination":"b"}],"send":[{"id":"x","to":"b"}]}`
-
-fn with_plan(text: Str, scene: fn()) {
-  scenarios.run(main, autostart: false, files: [("plan", text)], scene)
-}
-
-fn answer(line: Str) -> List<ScriptStep> { [:read_until("\n"), :stdout("{line}\n")] }
-
-// Node a sends a bundle to b, which takes `pause` to acknowledge the first tick.
+// Node a sends a bundle to b, which takes `pause` to start.
 fn register_nodes(pause: Duration) {
-  rest = answer(`{"ack":1}`) + [:read_to_end]
-  slow: List<ScriptStep> = [:sleep(pause)]
-  Exec.register("router", Script { steps: answer(sends_x) + rest })
-  Exec.register("other router", Script { steps: slow + answer(`{"ack":0}`) + rest })
+  starting: List<ScriptStep> = [:sleep(pause)]
+  register("a", [sends_x, ack(1)])
+  Exec.register("b", Script { steps: starting + answering(idle(2)) + [:read_to_end] })
 }
 
 test "a rehearsal that finishes prints its report and exits with 0" {
@@ -41,6 +28,14 @@ test "a rehearsal that finishes prints its report and exits with 0" {
 
       """
     expect run_command("plan") == CommandResult { stdout }
+  })
+}
+
+test "each node's program is started once, with its arguments" {
+  with_plan("node a router --name a\nnode b 'other router'", () => {
+    register("router", idle(1))
+    register("other router", idle(1))
+    expect run_command("plan").exit_code == 0
     expect Exec.calls == [["router", "--name", "a"], ["other router"]]
   })
 }
@@ -49,8 +44,8 @@ test "a bundle that a node addresses to itself is only delivered if it comes bac
   with_plan("node a a\nnode b b\ncontact a b from 0 to 1 delay 1", () => {
     sends = `{"ack":0,"create":[{"id":"x","destination":"a"},{"id":"y","destination":"a"}],"send":[{"id":"x","to":"b","payload":"out"},{"id":"y","to":"a"}]}`
     sends_back = `{"ack":1,"send":[{"id":"x","to":"a","payload":"back"}]}`
-    scripted.register("a", [sends, `{"ack":1}`, `{"ack":2}`])
-    scripted.register("b", [`{"ack":0}`, sends_back, `{"ack":2}`])
+    register("a", [sends, ack(1), ack(2)])
+    register("b", [ack(0), sends_back, ack(2)])
     stdout = """
       The rehearsal finished at tick 2.
 
@@ -63,21 +58,19 @@ test "a bundle that a node addresses to itself is only delivered if it comes bac
 
       """
     expect run_command("plan") == CommandResult { stdout }
-    expect scripted.was_told(0, 1, `"returned":[{"id":"y","to":"a","payload":""}]`)
-    expect scripted.was_told(1, 1, `"from":"a","payload":"out"`)
-    expect scripted.was_told(0, 2, `"from":"b","payload":"back"`)
+    expect was_told(0, 1, `"returned":[{"id":"y","to":"a","payload":""}]`)
+    expect was_told(1, 1, `"from":"a","payload":"out"`)
+    expect was_told(0, 2, `"from":"b","payload":"back"`)
   })
 }
 
 test "in the tick that stops a rehearsal, all is carried out but what's refused or mistimed" {
   with_plan("node a a\nnode b b\nnode c c\ncontact a b from 0 to 1 delay 1", () => {
-    slow: List<ScriptStep> = [:sleep(300ms)]
-    creates_x = answer(`{"ack":0,"create":[{"id":"x","destination":"c"}]}`)
-    Exec.register("a", Script { steps: slow + creates_x + [:read_to_end] })
-    scripted.register("b", [
+    register("a", [`{"ack":0,"create":[{"id":"x","destination":"c"}]}`], pause: 300ms)
+    register("b", [
       `{"ack":0,"create":[{"id":"x","destination":"a"},{"id":"w","destination":"a"}]}`,
     ])
-    scripted.register("c", [`{"ack":1,"create":[{"id":"v","destination":"a"}]}`])
+    register("c", [`{"ack":1,"create":[{"id":"v","destination":"a"}]}`])
     stdout = """
       The rehearsal stopped at tick 0.
         Node b tried to create bundle x, but that id is taken.
@@ -136,8 +129,8 @@ test "--max-answer limits a node's line, with its newline" {
 
 test "--max-answer counts the spaces in a line" {
   with_plan("node a a\nnode b b", () => {
-    scripted.register("a", [`{"ack":0}`])
-    scripted.register("b", [`{"ack": 0}`])
+    register("a", [`{"ack":0}`])
+    register("b", [`{"ack": 0}`])
     stdout = """
       The rehearsal stopped at tick 0.
         Node b printed a line of more than 10 bytes (see --max-answer).
@@ -190,7 +183,7 @@ test "a lone carriage return makes the plan wrong, even in a comment or in quote
   ]
   (text, line) = plans[each(0..3)]
   with_plan(text, () => {
-    Exec.register("sh", Script { steps: answer(`{"ack":0}`) + [:read_to_end] })
+    register("sh", idle(1))
     stderr = "rehearse: plan:{line}: a carriage return has to be followed by a line feed\n"
     expect run_command("plan") == CommandResult { exit_code: 2, stderr }
     expect Exec.calls == []
@@ -200,8 +193,8 @@ test "a lone carriage return makes the plan wrong, even in a comment or in quote
 test "a plan's lines may end in CR LF, and its last byte may be a carriage return" {
   text = "# Two nodes.\r\nnode a router\r\n\r\nnode b idle\r\ncontact a b from 0 to 5 delay 2\r"
   with_plan(text, () => {
-    scripted.register("router", [sends_x] + scripted.idle(8)[1..])
-    scripted.register("idle", scripted.idle(8))
+    register("router", [sends_x] + idle(8)[1..])
+    register("idle", idle(8))
     stdout = """
       The rehearsal finished at tick 7.
 
@@ -235,7 +228,7 @@ type Conduct = behaves | sends_x | drops_x | talks_on | babbles | breaks_off | l
 // A node that does that `pause` after it's told of tick 0, and acknowledges tick 1 if it can.
 fn node_that(conduct: Conduct, pause: Duration) -> Script {
   output: Text = match conduct {
-    :behaves => `{"ack":0}` + "\n"
+    :behaves => ack(0) + "\n"
     :sends_x | :leaves => sends_x + "\n"
     :drops_x => `{"ack":0,"drop":[{"id":"x"}]}` + "\n"
     :talks_on => sends_x + "\nhello\n"
@@ -244,9 +237,9 @@ fn node_that(conduct: Conduct, pause: Duration) -> Script {
     :is_silent => ""
   }
 
-  steps: List<ScriptStep> = [:read_until("\n"), :sleep(pause), :stdout(output)]
+  steps: List<ScriptStep> = [reads_message, :sleep(pause), :stdout(output)]
   if conduct is :breaks_off | :leaves { return Script { steps, code: 3 } }
-  Script { steps: steps + answer(`{"ack":1}`) + [:read_to_end] }
+  Script { steps: steps + answering([ack(1)]) + [:read_to_end] }
 }
 
 test "whatever two nodes do, the report is the same whichever does it first" {
@@ -254,8 +247,8 @@ test "whatever two nodes do, the report is the same whichever does it first" {
   second = each(Conduct.all)
   with_plan(one_contact, () => {
     outcomes = [(1s, 2s), (2s, 1s), (0s, 0s)].map(pauses => {
-      Exec.register("router", node_that(first, pauses.0))
-      Exec.register("other router", node_that(second, pauses.1))
+      Exec.register("a", node_that(first, pauses.0))
+      Exec.register("b", node_that(second, pauses.1))
       run_command("plan")
     })
 
@@ -274,11 +267,9 @@ const stopped = "The rehearsal stopped at tick 1.\n"
 
 // Node a sends x to b. At the last tick it prints `writes` and exits, while b takes `pause`.
 fn register_closing_nodes(writes: [Text], pause: Duration, code: Int = 0) {
-  told: List<ScriptStep> = [:read_until("\n")]
-  steps = answer(sends_x) + told + writes.map(text => ScriptStep.stdout(text))
-  Exec.register("router", Script { steps, code })
-  slow: List<ScriptStep> = [:sleep(pause), :stdout(last_ack)]
-  Exec.register("other router", Script { steps: answer(`{"ack":0}`) + told + slow })
+  steps = answering([sends_x]) + [reads_message] + writes.map(text => ScriptStep.stdout(text))
+  Exec.register("a", Script { steps, code })
+  Exec.register("b", Script { steps: answering([ack(0)]) + answering([ack(1)], pause) })
 }
 
 fn report_of_delivery(exit_code: Int, ending: Str) -> CommandResult {
@@ -308,7 +299,7 @@ test "a node isn't named for its summary when another stops the last tick" {
     expect run_command("plan --deadline 1s")
       == report_of_delivery(1, stopped + "  Node b missed the acknowledgement deadline.\n")
 
-    Exec.register("other router", Script { steps: answer(`{"ack":0}`), code: 5 })
+    Exec.register("b", Script { steps: answering([ack(0)]), code: 5 })
     expect run_command("plan")
       == report_of_delivery(1, stopped + "  Node b didn't acknowledge: it exited with code 5.\n")
   })
@@ -329,7 +320,7 @@ test "a summary doesn't hide a wrong last acknowledgement, or a failure after it
 test "a line after the acknowledgement of an earlier tick is a fault" {
   with_plan(one_contact, () => {
     register_nodes(pause: 500ms)
-    Exec.register("router", Script { steps: answer("\{\"ack\":0}\ndebug") + answer(`{"ack":1}`) })
+    Exec.register("a", Script { steps: answering(["{ack(0)}\ndebug", ack(1)]) })
     stdout = """
       The rehearsal stopped at tick 0.
         Node a printed `debug` after its acknowledgement.
@@ -370,7 +361,7 @@ data Closing { answer: LastAnswer, remarks: [Remark?; 3], piece_size: PieceSize,
 
 // The node begins its answer to the last tick after `pause`, and prints it all in pieces.
 fn Closing.script(self, name: Str, pause: Duration) -> Script {
-  var steps = answer(`{"ack":0}`) + [:read_until("\n"), :sleep(pause)]
+  var steps = answering([ack(0)]) + [reads_message, :sleep(pause)]
   if @answer != :missing {
     remarks = @remarks.filter_map(remark => remark?.printed())
     var rest = @answer.line.replace("NAME", name) + "\n" + remarks.join("")
@@ -385,8 +376,8 @@ fn Closing.script(self, name: Str, pause: Duration) -> Script {
 }
 
 fn rehearse_closings(closings: [Closing], pauses: (Duration, Duration)) -> CommandResult {
-  Exec.register("router", closings[0].script("a", pauses.0))
-  Exec.register("other router", closings[1].script("b", pauses.1))
+  Exec.register("a", closings[0].script("a", pauses.0))
+  Exec.register("b", closings[1].script("b", pauses.1))
   run_command("plan --max-answer 100")
 }
 

@@ -1,7 +1,7 @@
 // Whole rehearsals with nodes that go offline, on a simulated machine with scripted nodes.
 import exec { Script }
 import server/scenarios { CommandResult, run_command }
-import ./scripted { answering, idle, register, was_told, with_plan }
+import ./scripted { answering, idle, reads_message, register, sends_x, was_told, with_plan }
 
 with scenarios
 
@@ -212,7 +212,7 @@ test "an offline node still has to acknowledge each tick" {
   with_plan(plan, () => {
     register("a", idle(5))
     creates = `{"ack":0,"create":[{"id":"x","destination":"a"}]}`
-    Exec.register("b", Script { steps: answering([creates]) + [:read_until("\n")], code: 3 })
+    Exec.register("b", Script { steps: answering([creates]) + [reads_message], code: 3 })
     stdout = """
       The rehearsal stopped at tick 1.
         Node b didn't acknowledge: it exited with code 3.
@@ -243,8 +243,7 @@ test "an offline line that ends before it begins is a wrong plan" {
 
 test "a bundle that's already on a link is delivered to a node that has gone offline" {
   with_plan("node a a\nnode b b\ncontact a b from 0 to 5 delay 3\noffline b from 2 to 8", () => {
-    sends = `{"ack":0,"create":[{"id":"x","destination":"b"}],"send":[{"id":"x","to":"b"}]}`
-    register("a", [sends] + idle(9)[1..])
+    register("a", [sends_x] + idle(9)[1..])
     register("b", idle(9))
     stdout = """
       The rehearsal finished at tick 8.

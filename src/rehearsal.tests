@@ -1,34 +1,21 @@
-import exec { FakeExec, FakeStreams, Script, ScriptStep, Scripts }
+import exec { FakeExec, FakeStreams, Script, Scripts }
 import sim
 import tasks
 import unix
 import ./network { Fate }
+import ./scripted { answering, idle, register, sends_x }
 
 with Exec, Scripts = FakeExec.new(), Net = FakeStreams.new()
 
-// Its ticks are 0 to 2.
-const one_contact = "node a a\nnode b b\ncontact a b from 0 to 0 delay 2"
+const three_ticks = "node a a\nnode b b\ncontact a b from 0 to 0 delay 2"
 
-const sends_x = `{"ack":0,"create":[{"id":"x","destination":"b"}],"send":[{"id":"x","to":"b"}]}`
-const quiet: List<Text> = [`{"ack":0}`, `{"ack":1}`, `{"ack":2}`]
-
-// The node gives one answer to each tick, `pause` after it's told, and then falls silent.
-fn script(node: Str, answers: [Text], pause: Duration = 0s, code: Int = 0) {
-  var steps = List<ScriptStep>()
-  for answer in answers {
-    steps += [:read_until("\n"), :sleep(pause), :stdout("{answer}\n")]
-  }
-
-  Exec.register(node, Script { steps: steps + [:read_to_end], code })
-}
-
-fn rehearse() -> Outcome { run(plan.parse(one_contact), 10s, max_line_bytes: 1000) }
+fn rehearse() -> Outcome { run(plan.parse(three_ticks), 10s, max_line_bytes: 1000) }
 
 fn Outcome.fate_of(self, id: Name) -> Fate { @network.bundles[id].fate(@network.now) }
 
 test "the clock runs until the last bundle could arrive" {
-  script("a", [sends_x] + quiet[1..])
-  script("b", quiet)
+  register("a", [sends_x] + idle(3)[1..])
+  register("b", idle(3))
   outcome = rehearse()
   expect outcome.ending == :finished([]) and outcome.network.now == 2
   expect outcome.fate_of("x") == :delivered(2)
@@ -36,8 +23,8 @@ test "the clock runs until the last bundle could arrive" {
 }
 
 test "a missed deadline stops the clock, and what the others asked in that tick still counts" {
-  script("a", [sends_x] + quiet[1..])
-  script("b", [])
+  register("a", [sends_x] + idle(3)[1..])
+  register("b", [])
   outcome = rehearse()
   expect outcome.ending == :stopped([:bad_answer("b", :missed_deadline)])
   expect outcome.fate_of("x") is :on_link(_)
@@ -47,8 +34,8 @@ test "a missed deadline stops the clock, and what the others asked in that tick 
 
 test "when two nodes create one id, it goes to the first in the plan, whichever is quicker" {
   creates_x = `{"ack":0,"create":[{"id":"x","destination":"c"}]}`
-  script("a", [creates_x], pause: each(0s, 2s))
-  script("b", [creates_x], pause: 1s)
+  register("a", [creates_x], pause: each(0s, 2s))
+  register("b", [creates_x], pause: 1s)
   outcome = rehearse()
   expect outcome.ending
     == :stopped([:bad_request("b", Refused { id: "x", verb: "create", refusal: :id_taken })])
@@ -56,14 +43,14 @@ test "when two nodes create one id, it goes to the first in the plan, whichever 
 }
 
 test "a node that fails after the last tick is noted" {
-  script("a", quiet)
-  script("b", quiet, code: 4)
+  register("a", idle(3))
+  register("b", idle(3), code: 4)
   expect rehearse().ending == :finished([BadExit { node: "b", status: :exited(4) }])
 }
 
 test "a rehearsal that's canceled blames no node" {
-  script("a", [sends_x] + quiet[1..], pause: 2s)
-  script("b", quiet, pause: 2s)
+  register("a", [sends_x] + idle(3)[1..], pause: 2s)
+  register("b", idle(3), pause: 2s)
   outcome = tasks.cancel_when(() => rehearse(), () => { _ = tasks.sleep(3s) })
   expect outcome.ending == :interrupted and outcome.network.now == 1
 }
@@ -73,12 +60,9 @@ type Short = Int where 0 <= it <= 3
 // It answers some ticks, each after a pause, and reads its messages until it's killed.
 data Stubborn { answer_count: Short, pause: Short }
 
-fn Stubborn.register(self, node: Str) {
-  steps = quiet[..@answer_count].flat_map(answer => {
-    [ScriptStep.read_until("\n"), :sleep(1s * @pause), :stdout("{answer}\n")]
-  })
-
-  Exec.register(node, Script { steps: steps + [:read_to_end, :sleep(24h)], ignores_signals: true })
+fn Stubborn.script(self) -> Script {
+  steps = answering(idle(@answer_count), 1s * @pause) + [:read_to_end, :sleep(24h)]
+  Script { steps, ignores_signals: true }
 }
 
 fn count_of(kind: unix.SignalKind) -> Int { Exec.signals.count(signal => signal == kind) }
@@ -103,8 +87,8 @@ test "however and whenever a rehearsal ends, each node gets SIGTERM, and SIGKILL
   canceled_after: HalfSeconds,
 ) {
   sim.set_max_delay(1ms)  // The watcher times the grace period, so it has to wake on time.
-  nodes[0].register("a")
-  nodes[1].register("b")
+  Exec.register("a", nodes[0].script())
+  Exec.register("b", nodes[1].script())
   _ = simulate(
     only: [],
     () => tasks.all(

@@ -1,12 +1,9 @@
 // Rehearsals that are ended by a signal, on a simulated machine with scripted nodes.
 import exec { Script }
 import server/scenarios { main_host, start_command, wait }
-import ./scripted { answering, with_plan }
+import ./scripted { answering, one_contact, sends_x, with_plan }
 
 with scenarios
-
-const one_contact = "node a a\nnode b b\ncontact a b from 0 to 0 delay 1"
-const sends_x = `{"ack":0,"create":[{"id":"x","destination":"b"}],"send":[{"id":"x","to":"b"}]}`
 
 // The machine's pause stands for a busy tick, since work takes no time here.
 test "the report comes however long the harness takes after a signal" {
