@@ -7,49 +7,37 @@ pub data InvalidPlan { line: Int?, reason: Text }
 // Why a line is refused, before its number is known.
 type Mistake { reason: Text }
 
-type NumberedContact { line: Int, contact: Contact }
-type NumberedOutage { line: Int, outage: Outage }
-type StorageLine { line: Int, node: Name, bytes: ByteCount }
+// Something that the plan says, and the line that says it.
+type Numbered<T> { line: Int, item: T }
 
+type Storage { node: Name, bytes: ByteCount }
+
+// What the lines say, before they're checked against each other. That has to wait until they've all
+// been read, since a line may name a node that comes later.
+type Draft {
+  nodes: Map<Text, Node>,
+  contacts: List<Numbered<Contact>>,
+  storage: List<Numbered<Storage>>,
+  outages: List<Numbered<Outage>>,
+}
+
+// Only the first mistake that's found is reported. So the order of these steps decides which one a
+// user is told of, even if a later step would find one on an earlier line.
 pub fn parse(text: Str) -> Plan {
   check_line_endings(text)
-
-  var nodes = Map<Text, Node>(), contacts = List<NumberedContact>()
-  var storage = List<StorageLine>(), outages = List<NumberedOutage>()
-  for index, source in text.trim_prefix("\u{feff}").lines() {
-    invariant every name, node in nodes { node.name == name }
-    invariant every each in contacts { each.contact.a != each.contact.b }
-
-    line = index + 1
-    {
-      words = shlex.split(source, skip_comments: true)
-        else fail Mistake { reason: "a quote is left open, or the line ends with a backslash" }
-      match words.first() else continue {
-        "node" => add_node(edit nodes, parse_node(words))
-        "contact" => contacts.push(NumberedContact { line, contact: parse_contact(words) })
-        "storage" => storage.push(parse_storage(line, words))
-        "offline" => outages.push(NumberedOutage { line, outage: parse_outage(words) })
-        else => fail Mistake {
-          reason: "expected a line that begins with `node`, `contact`, `storage` or `offline`",
-        }
-      }
-    } catch mistake {
-      fail InvalidPlan { line, reason: mistake.reason }
-    }
-  }
-
-  set_storage(edit nodes, storage)
-  check_offline_nodes_exist(nodes, outages)
-  if nodes.is_empty() {
+  var draft = read_lines(text)
+  set_storage(edit draft.nodes, draft.storage)
+  check_outages_name_nodes(draft.nodes, draft.outages)
+  if draft.nodes.is_empty() {
     fail InvalidPlan { line: none, reason: "the plan has no nodes" }
   }
 
-  check_nodes_exist(nodes, contacts)
-  check_no_overlap(contacts)
+  check_contacts_name_nodes(draft.nodes, draft.contacts)
+  check_no_overlap(draft.contacts)
   Plan {
-    nodes: nodes.values(),
-    contacts: contacts.map(each => each.contact),
-    outages: outages.map(each => each.outage),
+    nodes: draft.nodes.values(),
+    contacts: draft.contacts.map(each => each.item),
+    outages: draft.outages.map(each => each.item),
   }
 }
 
@@ -64,6 +52,39 @@ fn check_line_endings(text: Str) {
       }
     }
   }
+}
+
+// Stops at the first line that's malformed, or that repeats a node's name.
+fn read_lines(text: Str) -> Draft {
+  claim if succeeds {
+    every name, node in result.nodes { node.name == name }
+      and every each in result.contacts { each.item.a != each.item.b }
+  }
+
+  var draft = Draft { nodes: Map(), contacts: [], storage: [], outages: [] }
+  for index, source in text.trim_prefix("\u{feff}").lines() {
+    invariant every name, node in draft.nodes { node.name == name }
+    invariant every each in draft.contacts { each.item.a != each.item.b }
+
+    line = index + 1
+    {
+      words = shlex.split(source, skip_comments: true)
+        else fail Mistake { reason: "a quote is left open, or the line ends with a backslash" }
+      match words.first() else continue {
+        "node" => add_node(edit draft.nodes, parse_node(words))
+        "contact" => draft.contacts.push(Numbered { line, item: parse_contact(words) })
+        "storage" => draft.storage.push(Numbered { line, item: parse_storage(words) })
+        "offline" => draft.outages.push(Numbered { line, item: parse_outage(words) })
+        else => fail Mistake {
+          reason: "expected a line that begins with `node`, `contact`, `storage` or `offline`",
+        }
+      }
+    } catch mistake {
+      fail InvalidPlan { line, reason: mistake.reason }
+    }
+  }
+
+  draft
 }
 
 fn add_node(edit nodes: Map<Text, Node>, node: Node) {
@@ -109,9 +130,9 @@ fn parse_contact(words: [Text]) -> Contact {
   Contact { a: parse_name(a), b: parse_name(b), first, last, delay, rate }
 }
 
-fn parse_storage(line: Int, words: [Text]) -> StorageLine {
+fn parse_storage(words: [Text]) -> Storage {
   [_, node, bytes] = words else fail Mistake { reason: "expected `storage NODE BYTES`" }
-  StorageLine { line, node: parse_name(node), bytes: parse_bytes(bytes) }
+  Storage { node: parse_name(node), bytes: parse_bytes(bytes) }
 }
 
 fn parse_outage(words: [Text]) -> Outage {
@@ -144,61 +165,56 @@ fn parse_bytes(word: Str) -> ByteCount {
   }
 }
 
-// This waits until the whole plan is read, since a node's storage may come before the node.
-fn set_storage(edit nodes: Map<Text, Node>, storage: [StorageLine]) {
-  for StorageLine { line, node: name, bytes } in storage {
-    edit node = nodes.get(name) else fail InvalidPlan { line, reason: "there's no node {name}" }
-    if node.storage is not none {
+fn check_node_exists(nodes: Map<Text, Node>, name: Name, line: Int) {
+  if not nodes.has(name) { fail InvalidPlan { line, reason: "there's no node {name}" } }
+}
+
+fn set_storage(edit nodes: Map<Text, Node>, storage: [Numbered<Storage>]) {
+  for Numbered { line, item: Storage { node: name, bytes } } in storage {
+    check_node_exists(nodes, name, line)
+    if nodes[name].storage is not none {
       fail InvalidPlan { line, reason: "there's already a storage line for node {name}" }
     }
 
-    node.storage = bytes
+    nodes[name].storage = bytes
   }
 }
 
-fn check_nodes_exist(nodes: Map<Text, Node>, contacts: [NumberedContact]) {
-  claim succeeds
-    == every each in contacts { nodes.has(each.contact.a) and nodes.has(each.contact.b) }
+fn check_outages_name_nodes(nodes: Map<Text, Node>, outages: [Numbered<Outage>]) {
+  for Numbered { line, item: outage } in outages { check_node_exists(nodes, outage.node, line) }
+}
 
-  for NumberedContact { line, contact } in contacts {
-    for name in [contact.a, contact.b] {
-      if not nodes.has(name) { fail InvalidPlan { line, reason: "there's no node {name}" } }
-    }
+fn check_contacts_name_nodes(nodes: Map<Text, Node>, contacts: [Numbered<Contact>]) {
+  claim succeeds == every each in contacts { nodes.has(each.item.a) and nodes.has(each.item.b) }
+
+  for Numbered { line, item: contact } in contacts {
+    check_node_exists(nodes, contact.a, line)
+    check_node_exists(nodes, contact.b, line)
   }
 }
 
-fn check_offline_nodes_exist(nodes: Map<Text, Node>, outages: [NumberedOutage]) {
-  for NumberedOutage { line, outage } in outages {
-    if not nodes.has(outage.node) {
-      fail InvalidPlan { line, reason: "there's no node {outage.node}" }
-    }
-  }
-}
-
-spec fn are_apart(contacts: [NumberedContact]) -> Bool {
+spec fn are_apart(contacts: [Numbered<Contact>]) -> Bool {
   every i in 0..contacts.size {
-    every j in 0..i { not overlap(contacts[i].contact, contacts[j].contact) }
+    every j in 0..i { not overlap(contacts[i].item, contacts[j].item) }
   }
 }
 
 // Two contacts that joined the same nodes at the same tick would leave that link's delay in doubt.
-fn check_no_overlap(contacts: [NumberedContact]) {
+fn check_no_overlap(contacts: [Numbered<Contact>]) {
   claim succeeds == are_apart(contacts)
 
-  var latest = Map<(Text, Text), NumberedContact>()
-  in_order = contacts.sorted_by(each => each.contact.first)
+  var latest = Map<(Text, Text), Numbered<Contact>>()
+  in_order = contacts.sorted_by(each => each.item.first)
   for at, each in in_order {
     invariant are_apart(in_order[..at])
     invariant every done in in_order[..at] {
-      latest.get(done.contact.pair()) is some(kept) and kept.contact.last >= done.contact.last
+      latest.get(done.item.pair()) is some(kept) and kept.item.last >= done.item.last
     }
 
-    invariant every pair, kept in latest {
-      kept.contact.pair() == pair and in_order[..at].has(kept)
-    }
+    invariant every pair, kept in latest { kept.item.pair() == pair and in_order[..at].has(kept) }
 
-    if latest.put(each.contact.pair(), each) is some(earlier)
-        and earlier.contact.last >= each.contact.first {
+    if latest.put(each.item.pair(), each) is some(earlier)
+        and earlier.item.last >= each.item.first {
       fail InvalidPlan {
         line: max(each.line, earlier.line),
         reason: "the contact overlaps the one on line {min(each.line, earlier.line)}",
