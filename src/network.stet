@@ -13,7 +13,7 @@ import ./traffic { Traffic }
 // One crossing of a link.
 pub data Hop { from: Name, to: Name, sent: Tick, arrives: Tick }
 
-pub data Drop { tick: Tick, reason: Text }
+pub data DropRecord { tick: Tick, reason: Text }
 
 pub type Bundle {
   pub readonly source: Name,
@@ -23,7 +23,7 @@ pub type Bundle {
   pub readonly hops: List<Hop> = [],
   pub readonly due: Tick,  // Until this tick, it's on a link or on its way back to its sender.
   pub readonly return_count: Int = 0,  // How often it was sent over a closed or full link.
-  pub readonly drop: Drop? = none,
+  pub readonly drop: DropRecord? = none,
 }
   // It's never in two places: each hop leaves from where the one before arrived, and no earlier.
   claim if @hops.first() is some(hop) { hop.from == @source }
@@ -81,7 +81,7 @@ pub fn Bundle.node(self) -> Name {
   if @hops.last() is some(hop) { hop.to } else { @source }
 }
 
-pub type Fate = delivered(Tick) | held(Name) | dropped(Name, Drop) | on_link(Hop)
+pub type Fate = delivered(Tick) | held(Name) | dropped(Name, DropRecord) | on_link(Hop)
 
 // What has become of the bundle by `now`. One that's being returned counts as its sender's.
 pub fn Bundle.fate(self, now: Tick) -> Fate {
@@ -135,8 +135,8 @@ pub spec fn carried(bundles: Map<Name, Bundle>, from: Name, to: Name, tick: Int)
 }
 
 spec fn bytes_sent(bundle: Bundle, from: Name, to: Name, tick: Int) -> Int {
-  is_sent = any hop in bundle.hops { hop.from == from and hop.to == to and hop.sent == tick }
-  if is_sent { bundle.size() } else { 0 }
+  was_put_on = any hop in bundle.hops { hop.from == from and hop.to == to and hop.sent == tick }
+  if was_put_on { bundle.size() } else { 0 }
 }
 
 // Whether `size` more bytes would take the link over its rate at `tick`.
@@ -255,14 +255,15 @@ pub fn Network.new(take plan: Plan) -> Network {
 
   timetable = Timetable.new(plan.contacts)
   radios = Radios.new(plan.outages)
-  open = open_links(timetable, radios)
+  open = list_open_links(timetable, radios)
   traffic = Traffic.new()
   loads = Loads.new(plan.nodes)
   Network { plan, now: 0, open, bundles: Map(), parcels: Map(), traffic, loads, timetable, radios }
 }
 
-// A contact that an outage interrupts stays whole, so that its traffic is counted together.
-fn open_links(timetable: Timetable, radios: Radios) -> List<Contact> {
+// Every open link, in the plan's order, for the nodes' messages. It's worked out once in a tick. A
+// contact that an outage interrupts stays whole, so that its traffic is counted together.
+fn list_open_links(timetable: Timetable, radios: Radios) -> List<Contact> {
   proved require radios.now == timetable.now
   claim result == links_at(timetable.contacts, radios.outages, radios.now)
 
@@ -271,8 +272,10 @@ fn open_links(timetable: Timetable, radios: Radios) -> List<Contact> {
   open
 }
 
-// A pair's contacts never overlap, so only the latest to have opened can still be open.
-fn open_link(timetable: Timetable, radios: Radios, from: Name, to: Name) -> read Contact? {
+// One open link, for a send. Searching the list of them all would make each send slower for every
+// other link that's open, so this looks it up by its pair of nodes. A pair's contacts never
+// overlap, so only the latest to have opened can still be open.
+fn link_between(timetable: Timetable, radios: Radios, from: Name, to: Name) -> read Contact? {
   proved require radios.now == timetable.now and none_overlap(timetable.contacts)
   claim if result is some(link) {
     timetable.contacts.has(link) and can_talk(link, from, to, timetable.now)
@@ -309,7 +312,7 @@ pub fn Network.advance(edit self) -> List<Parcel> {
   @now += 1
   @timetable.advance()
   @radios.advance()
-  @open = open_links(@timetable, @radios)
+  @open = list_open_links(@timetable, @radios)
   due = @parcels.swap_remove(@now) else []
   add_arrivals(edit @loads, due, @bundles)
   prove every node, load in @loads.current { load == load_of(@bundles, node, @now) } by {
@@ -403,7 +406,7 @@ pub fn Network.send(edit self, from: Name, id: Name, to: Name, payload: Str) {
   edit bundle = @bundles.get(id) else fail Refusal.not_held
   if not bundle.is_in_hand(from, @now) { fail Refusal.not_held }
 
-  link = open_link(@timetable, @radios, from, to)
+  link = link_between(@timetable, @radios, from, to)
   prove link?.delay == @plan.delay(from, to, @now) and link?.rate == @plan.rate(from, to, @now)
   is_full = link is some(open) and not @traffic.admit(open, from, to, bundle.size())
   if link is some(contact) and not is_full {
@@ -457,7 +460,7 @@ pub fn Network.send(edit self, from: Name, id: Name, to: Name, payload: Str) {
 pub fn Network.drop(edit self, node: Name, id: Name, reason: Str) {
   claim succeeds == ((old @bundles).get(id) is some(bundle) and may_use(node, bundle, @now))
   claim if succeeds {
-    @bundles[id] == Bundle { ..(old @bundles)[id], drop: Drop { tick: @now, reason } }
+    @bundles[id] == Bundle { ..(old @bundles)[id], drop: DropRecord { tick: @now, reason } }
   }
 
   claim if fails { identical(self, old self) }
@@ -469,7 +472,7 @@ pub fn Network.drop(edit self, node: Name, id: Name, reason: Str) {
 
   edit bundle = @bundles.get(id) else fail Refusal.not_held
   if not bundle.is_in_hand(node, @now) { fail Refusal.not_held }
-  bundle.drop = Drop { tick: @now, reason }
+  bundle.drop = DropRecord { tick: @now, reason }
   @loads.add(node, -bundle.size())
 }
 

@@ -58,7 +58,7 @@ test "an id can't be used again, even after its bundle was dropped" {
   var network = holding_at(1)
   network.drop("a", "x", "expired")
   expect network.create("b", "x", "a") fails :id_taken
-  expect network.fate_of("x") == :dropped("a", Drop { tick: 1, reason: "expired" })
+  expect network.fate_of("x") == :dropped("a", DropRecord { tick: 1, reason: "expired" })
 }
 
 // Creates and sends a bundle of each size, and returns the sizes of those that are on the link.
