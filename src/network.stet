@@ -1,5 +1,5 @@
-// The virtual clock, the links that are open, and where every bundle is.
-part proofs/network
+// The virtual clock, and all that moves a bundle: creates, sends, drops and the passing of a tick.
+part bundle, links, storage, proofs/network
 
 import ./loads { Loads, differ_only_for }
 import ./plan {
@@ -9,101 +9,6 @@ import ./plan {
 import ./radios { Radios }
 import ./timetable { Timetable }
 import ./traffic { Traffic }
-
-// One crossing of a link.
-pub data Hop { from: Name, to: Name, sent: Tick, arrives: Tick }
-
-pub data DropRecord { tick: Tick, reason: Text }
-
-pub type Bundle {
-  pub readonly source: Name,
-  pub readonly destination: Name,
-  pub readonly created: Tick,
-  pub readonly given_size: ByteCount? = none,  // Nodes are only told a size that the create gave.
-  pub readonly hops: List<Hop> = [],
-  pub readonly due: Tick,  // Until this tick, it's on a link or on its way back to its sender.
-  pub readonly return_count: Int = 0,  // How often it was sent over a closed or full link.
-  pub readonly drop: DropRecord? = none,
-}
-  // It's never in two places: each hop leaves from where the one before arrived, and no earlier.
-  claim if @hops.first() is some(hop) { hop.from == @source }
-  claim every i in 1..@hops.size { @hops[i].from == @hops[i - 1].to }
-  claim every i, hop in @hops {
-    every earlier in 0..i { @hops[earlier].arrives <= hop.sent }
-  }
-  claim @created <= @due and every hop in @hops { @created <= hop.sent < hop.arrives <= @due }
-
-  // Once it's on a link to its destination, it isn't sent again or dropped.
-  claim every i, hop in @hops {
-    if hop.to == @destination {
-      i == @hops.size - 1 and @drop is none and hop.arrives == @due
-    }
-  }
-
-pub fn Bundle.size(self) -> ByteCount { @given_size else 1 }
-
-// These three say from the whole route what the code works out from its last hop. They don't call
-// Bundle's methods, so that they check them.
-pub spec fn is_delivered_at(bundle: Bundle, tick: Int) -> Bool {
-  any hop in bundle.hops { hop.to == bundle.destination and hop.arrives == tick }
-}
-
-pub spec fn is_held(bundle: Bundle, now: Int) -> Bool {
-  bundle.drop is none
-    and every hop in bundle.hops { hop.arrives <= now and hop.to != bundle.destination }
-}
-
-pub spec fn ends_at(bundle: Bundle, node: Name) -> Bool {
-  ([bundle.source] + bundle.hops.map(hop => hop.to))[bundle.hops.size] == node
-}
-
-// Whether `node` has the bundle itself, and isn't waiting to get it back.
-pub spec fn may_use(node: Name, bundle: Bundle, now: Int) -> Bool {
-  is_held(bundle, now) and ends_at(bundle, node) and bundle.due <= now
-}
-
-// Whether `after` is the same bundle as `before`, with nothing that has happened to it undone.
-pub spec fn continues(before: Bundle, after: Bundle) -> Bool {
-  after.source == before.source
-    and after.destination == before.destination
-    and after.created == before.created
-    and after.given_size == before.given_size
-    and before.hops.is_prefix_of(after.hops)
-    and before.due <= after.due
-    and every at, hop in after.hops { at < before.hops.size or hop.sent >= before.due }
-    and (before.drop is none or after == before)
-}
-
-// The node that the bundle is at, or is on its way to.
-pub fn Bundle.node(self) -> Name {
-  claim ends_at(self, result)
-
-  if @hops.last() is some(hop) { hop.to } else { @source }
-}
-
-pub type Fate = delivered(Tick) | held(Name) | dropped(Name, DropRecord) | on_link(Hop)
-
-// What has become of the bundle by `now`. One that's being returned counts as its sender's.
-pub fn Bundle.fate(self, now: Tick) -> Fate {
-  claim match result {
-    :delivered(tick) => is_delivered_at(self, tick) and tick <= now
-    :held(node) => is_held(self, now) and ends_at(self, node)
-    :dropped(node, drop) => @drop == drop and ends_at(self, node)
-    :on_link(hop) => @drop is none and @hops.last() == hop and hop.arrives > now
-  }
-
-  if @drop is some(drop) { return :dropped(@node(), drop) }
-  hop = @hops.last() else return :held(@source)
-  if hop.arrives > now { return :on_link(hop) }
-  if hop.to == @destination { :delivered(hop.arrives) } else { :held(hop.to) }
-}
-
-// Whether `node` may send or drop the bundle at `now`.
-pub fn Bundle.is_in_hand(self, node: Name, now: Tick) -> Bool {
-  claim result == may_use(node, self, now)
-
-  @due <= now and @fate(now) == :held(node)
-}
 
 // A bundle as it was sent. It's handed to `to`, or back to `from` if the link was closed or full.
 pub data Parcel {
@@ -117,41 +22,6 @@ pub data Parcel {
 
 pub spec fn recipient(parcel: Parcel) -> Name {
   if parcel.is_returned { parcel.from } else { parcel.to }
-}
-
-spec fn links_at(contacts: [Contact], outages: [Outage], tick: Tick) -> [Contact] {
-  contacts
-    .filter(contact => contact.is_open(tick))
-    .filter(contact => are_online(outages, contact.a, contact.b, tick))
-}
-
-spec fn follows_plan(hop: Hop, plan: Plan) -> Bool {
-  plan.delay(hop.from, hop.to, hop.sent) is some(delay) and hop.arrives == hop.sent + delay
-}
-
-// The bytes that were put on the link from one node to another at `tick`, going by the routes.
-pub spec fn carried(bundles: Map<Name, Bundle>, from: Name, to: Name, tick: Int) -> Int {
-  bundles.values().sum(bundle => bytes_sent(bundle, from, to, tick))
-}
-
-spec fn bytes_sent(bundle: Bundle, from: Name, to: Name, tick: Int) -> Int {
-  was_put_on = any hop in bundle.hops { hop.from == from and hop.to == to and hop.sent == tick }
-  if was_put_on { bundle.size() } else { 0 }
-}
-
-// Whether `size` more bytes would take the link over its rate at `tick`.
-pub spec fn lacks_room(network: Network, from: Name, to: Name, tick: Int, size: Int) -> Bool {
-  network.plan.rate(from, to, tick) is some(rate)
-    and carried(network.bundles, from, to, tick) + size > rate
-}
-
-// The total size of the bundles that the node holds, with those on their way back to it.
-pub spec fn load_of(bundles: Map<Name, Bundle>, node: Name, now: Int) -> Int {
-  bundles.values().sum(bundle => bytes_held(bundle, node, now))
-}
-
-spec fn bytes_held(bundle: Bundle, node: Name, now: Int) -> Int {
-  if is_held(bundle, now) and ends_at(bundle, node) { bundle.size() } else { 0 }
 }
 
 pub spec fn due_at(parcels: Map<Tick, List<Parcel>>, tick: Tick) -> [Parcel] {
@@ -261,35 +131,6 @@ pub fn Network.new(take plan: Plan) -> Network {
   Network { plan, now: 0, open, bundles: Map(), parcels: Map(), traffic, loads, timetable, radios }
 }
 
-// Every open link, in the plan's order, for the nodes' messages. It's worked out once in a tick. A
-// contact that an outage interrupts stays whole, so that its traffic is counted together.
-fn list_open_links(timetable: Timetable, radios: Radios) -> List<Contact> {
-  proved require radios.now == timetable.now
-  claim result == links_at(timetable.contacts, radios.outages, radios.now)
-
-  var open = timetable.open_contacts()
-  open.retain(contact => not radios.is_off(contact.a) and not radios.is_off(contact.b))
-  open
-}
-
-// One open link, for a send. Searching the list of them all would make each send slower for every
-// other link that's open, so this looks it up by its pair of nodes. A pair's contacts never
-// overlap, so only the latest to have opened can still be open.
-fn link_between(timetable: Timetable, radios: Radios, from: Name, to: Name) -> read Contact? {
-  proved require radios.now == timetable.now and none_overlap(timetable.contacts)
-  claim if result is some(link) {
-    timetable.contacts.has(link) and can_talk(link, from, to, timetable.now)
-  }
-
-  claim (result is not none)
-    == (are_online(radios.outages, from, to, radios.now)
-      and any contact in timetable.contacts { can_talk(contact, from, to, timetable.now) })
-
-  contact = try timetable.latest_contact(from, to)
-  if not contact.is_open(timetable.now) or radios.is_off(from) or radios.is_off(to) { return none }
-  contact
-}
-
 // Whether `parcels` has each bundle that's due now just once, for the right node, and no other.
 pub spec fn are_due(parcels: [Parcel], network: Network) -> Bool {
   every parcel in parcels {
@@ -320,23 +161,6 @@ pub fn Network.advance(edit self) -> List<Parcel> {
   }
 
   due
-}
-
-fn add_arrivals(edit loads: Loads, parcels: [Parcel], bundles: Map<Name, Bundle>) {
-  claim every node: Name { loads.current.has(node) == (old loads).current.has(node) }
-  claim every node, load in loads.current {
-    load == (old loads).current[node] + parcels.sum(parcel => bytes_brought(parcel, bundles, node))
-  }
-
-  for parcel in parcels {
-    invariant every node: Name { loads.current.has(node) == (old loads).current.has(node) }
-
-    // A bundle that's returned never left its sender's load.
-    bundle = bundles[parcel.id]
-    if not parcel.is_returned and parcel.to != bundle.destination {
-      loads.add(parcel.to, bundle.size())
-    }
-  }
 }
 
 pub fn Network.create(
@@ -476,25 +300,6 @@ pub fn Network.drop(edit self, node: Name, id: Name, reason: Str) {
   @loads.add(node, -bundle.size())
 }
 
-pub data Overload { load: i128, storage: ByteCount }
-
-// Whether the node holds more than its storage.
-pub spec fn is_overloaded(node: Node, network: Network) -> Bool {
-  node.storage is some(storage) and load_of(network.bundles, node.name, network.now) > storage
-}
-
-pub fn Network.overload(self, node: Node) -> Overload? {
-  proved require @plan.nodes.has(node)
-  claim (result is not none) == is_overloaded(node, self)
-  claim if result is some(overload) {
-    overload.load == load_of(@bundles, node.name, @now) and overload.storage == node.storage
-  }
-
-  storage = try node.storage
-  load = @loads.current[node.name]
-  if load > storage { Overload { load, storage } } else { none }
-}
-
 // A send from or to a node that's offline comes back at the next tick, and never as full.
 pub proof fn offline_send_comes_back(
   from: Name,
@@ -521,10 +326,4 @@ pub proof fn links_are_empty_at_the_end(network: Network) {
   }
 
   claim every _, bundle in network.bundles { bundle.fate(network.now) is not :on_link(_) }
-}
-
-// A bundle that has been delivered stays delivered, at the same tick and by the same route.
-pub proof fn delivery_is_final(before: Bundle, after: Bundle, tick: Tick, now: Tick) {
-  require continues(before, after) and is_delivered_at(before, tick) and tick <= now
-  claim after.hops == before.hops and after.fate(now) == :delivered(tick)
 }
