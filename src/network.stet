@@ -243,42 +243,12 @@ pub fn Network.send(edit self, from: Name, id: Name, to: Name, payload: Str) {
   }
 
   parcel = Parcel { id, from, to, payload, is_returned: link is none or is_full, is_full }
-  spec due = bundle.due
   spec queued = parcel
   @parcels.get_or_insert(bundle.due, []).push(parcel)
 
-  // Only the sender's load changes, and only if the bundle leaves.
-  spec earlier = (old @bundles)[id]
-  prove every node: Name {
-    bytes_held(earlier, node, @now) == if node == from { earlier.size() } else { 0 }
-  }
-
-  prove every node: Name {
-    bytes_held(@bundles[id], node, @now)
-      == if node == from and queued.is_returned { earlier.size() } else { 0 }
-  }
-
-  prove every node: Name {
-    load_of(@bundles, node, @now)
-      == load_of(old @bundles, node, @now)
-        - if node == from and not queued.is_returned { earlier.size() } else { 0 }
-  }
-
-  prove every node, load in @loads.current {
-    (old @loads).current.has(node)
-      and load
-        == (old @loads).current[node]
-          - if node == from and not queued.is_returned { earlier.size() } else { 0 }
-  }
-
-  prove every node, load in @loads.current { load == load_of(@bundles, node, @now) }
-
-  // The bundle was in no parcel before, and no other bundle is in this one.
-  prove due_at(old @parcels, due).count(each => each.id == id) == 0
-  prove due_at(@parcels, due) == due_at(old @parcels, due) + [queued]
-  prove every tick: Tick {
-    tick == due or due_at(@parcels, tick) == due_at(old @parcels, tick)
-  }
+  proof send_changes_one_load(@bundles, old self, queued)
+  proof send_uses_one_link(@bundles, old self, queued)
+  proof is_in_no_parcel(old self, id, @bundles[id].due)
 }
 
 pub fn Network.drop(edit self, node: Name, id: Name, reason: Str) {

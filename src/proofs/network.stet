@@ -67,3 +67,82 @@ proof fn only_parcels_change_loads(network: Network, parcels: [Parcel], node: Na
     entry => bytes_held(entry.value, node, now + 1),
   )
 }
+
+// Whether `bundles` is what the network's have become by sending the parcel. The lemmas about a
+// send take the fields that it has changed, which aren't a Network until its claims are proved.
+spec fn shows_send(bundles: Map<Name, Bundle>, before: Network, parcel: Parcel) -> Bool {
+  Parcel { id, from, to, is_returned, .. } = parcel
+  held = before.bundles.get(id) else return false
+  sent = bundles.get(id) else return false
+  may_use(from, held, before.now)
+    and identical(bundles.entry_list(), map_with_entry(before.bundles.entry_list(), id, sent))
+    and continues(held, sent)
+    and sent.drop is none
+    and sent.due > before.now
+    and if is_returned {
+      sent.hops == held.hops
+    } else {
+      sent.hops == held.hops + [Hop { from, to, sent: before.now, arrives: sent.due }]
+    }
+}
+
+// The bytes that a send takes away from its node, and puts on the link.
+spec fn bytes_leaving(parcel: Parcel, before: Network) -> Int {
+  if not parcel.is_returned and before.bundles.get(parcel.id) is some(held) {
+    held.size()
+  } else {
+    0
+  }
+}
+
+// Only the sender's load changes, and only if the bundle leaves.
+proof fn send_changes_one_load(bundles: Map<Name, Bundle>, before: Network, parcel: Parcel) {
+  require shows_send(bundles, before, parcel)
+  claim every node: Name {
+    load_of(bundles, node, before.now)
+      == load_of(before.bundles, node, before.now)
+        - if node == parcel.from { bytes_leaving(parcel, before) } else { 0 }
+  }
+
+  held = before.bundles[parcel.id]
+  prove every node: Name {
+    bytes_held(held, node, before.now) == if node == parcel.from { held.size() } else { 0 }
+  }
+
+  prove every node: Name {
+    bytes_held(bundles[parcel.id], node, before.now)
+      == if node == parcel.from and parcel.is_returned { held.size() } else { 0 }
+  }
+}
+
+// Only its own link carries more, and only at this tick.
+proof fn send_uses_one_link(bundles: Map<Name, Bundle>, before: Network, parcel: Parcel) {
+  require shows_send(bundles, before, parcel)
+  claim every from: Name, to: Name, tick: Int {
+    carried(bundles, from, to, tick)
+      == carried(before.bundles, from, to, tick)
+        + if from == parcel.from and to == parcel.to and tick == before.now {
+          bytes_leaving(parcel, before)
+        } else {
+          0
+        }
+  }
+
+  held = before.bundles[parcel.id]
+  prove every hop in held.hops { hop.sent < before.now }
+  prove every from: Name, to: Name, tick: Int {
+    bytes_sent(bundles[parcel.id], from, to, tick)
+      == bytes_sent(held, from, to, tick)
+        + if from == parcel.from and to == parcel.to and tick == before.now {
+          bytes_leaving(parcel, before)
+        } else {
+          0
+        }
+  }
+}
+
+// A bundle that a node may send is in no parcel, so the send puts it in just one.
+proof fn is_in_no_parcel(network: Network, id: Name, tick: Tick) {
+  require network.bundles.get(id) is some(bundle) and bundle.due <= network.now
+  claim due_at(network.parcels, tick).count(parcel => parcel.id == id) == 0
+}
