@@ -6,14 +6,17 @@ Run it in an empty folder, with the built program's path in PROGRAM.
 import itertools
 import os
 import signal
-import subprocess
+import sys
 import time
+from pathlib import Path
+
+sys.path.insert(0, str(Path(__file__).resolve().parent.parent / "test"))
+from harness import rehearse, start
 
 NODES = 300
 
 # In each tick with a link, it creates bundles and sends them to one node.
-with open("ring.py", "w") as file:
-    file.write("""
+Path("ring.py").write_text("""
 import json, sys
 to, count = sys.argv[1], int(sys.argv[2])
 for line in sys.stdin:
@@ -25,29 +28,16 @@ open("done", "w").close()
 """)
 
 
-def start(lines):
-    with open("plan", "w") as file:
-        file.writelines(f"{line}\n" for line in lines)
-
-    return subprocess.Popen([os.environ["PROGRAM"], "plan", "--deadline", "60s"], stdout=subprocess.PIPE)
-
-
-def start_ring(count, pairs):
+def ring(count, pairs):
     name = lambda at: f"sat{at % NODES:03}"
-    return start([f"node {name(at)} python3 ring.py {name(at + 1)} {count}" for at in range(NODES)]
-                 + [f"contact {name(a)} {name(b)} from 0 to 99 delay 1" for a, b in pairs])
-
-
-def timed(pairs):
-    began = time.monotonic()
-    report = start_ring(50, pairs).communicate()[0]
-    return report, time.monotonic() - began
+    return ([f"node {name(at)} python3 ring.py {name(at + 1)} {count}" for at in range(NODES)]
+            + [f"contact {name(a)} {name(b)} from 0 to 99 delay 1" for a, b in pairs])
 
 
 def expect_report_after_sigterm(harness, ending):
     """Returns the number of bundles, each of which has to have its row."""
     harness.terminate()
-    lines = harness.communicate()[0].decode().splitlines()
+    lines = harness.communicate()[0].splitlines()
     assert lines[0].startswith(ending) and harness.returncode == -signal.SIGTERM, lines[:1]
     assert lines[-2].startswith(f"Bundles: {len(lines) - 6} created"), lines[-2:]
     return len(lines) - 6
@@ -55,20 +45,22 @@ def expect_report_after_sigterm(harness, ending):
 
 # All the nodes see each other. It doesn't matter whether the contacts that they use come first.
 pairs = list(itertools.combinations(range(NODES), 2))
-report, seconds = timed(pairs)
-sorted_report, sorted_seconds = timed(sorted(pairs, key=lambda pair: pair[1] - pair[0] not in (1, NODES - 1)))
+report, seconds = rehearse(ring(50, pairs))
+used_first = sorted(pairs, key=lambda pair: pair[1] - pair[0] not in (1, NODES - 1))
+sorted_report, sorted_seconds = rehearse(ring(50, used_first))
 print(f"{seconds:.0f} s, and {sorted_seconds:.0f} s with the used contacts first")
-assert report == sorted_report and b"Bundles: 1500000 created, 1500000 delivered" in report
+assert report == sorted_report and "Bundles: 1500000 created, 1500000 delivered" in report
 assert seconds < 1.5 * sorted_seconds
 
 # A signal in a very busy tick.
-harness = start_ring(500, pairs)
+harness = start(ring(500, pairs), "--deadline", "60s")
 time.sleep(15)
 expect_report_after_sigterm(harness, "The rehearsal was interrupted at tick ")
 
 # A signal a second after the nodes have exited.
 os.remove("done")
-harness = start(["node a python3 ring.py b 50", "node b python3 ring.py a 50", "contact a b from 0 to 29999 delay 1"])
+harness = start(["node a python3 ring.py b 50", "node b python3 ring.py a 50", "contact a b from 0 to 29999 delay 1"],
+                "--deadline", "60s")
 while not os.path.exists("done"):
     time.sleep(0.1)
 time.sleep(1)

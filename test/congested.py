@@ -1,8 +1,8 @@
 #!/usr/bin/env python3
 """Runs congested plans with the built program, at the largest sizes and with many bundles."""
-import os
-import subprocess
-import time
+from pathlib import Path
+
+from harness import rehearse
 
 LARGEST = 1_000_000_000_000
 BUNDLES, TICKS = 200_000, 20_000
@@ -18,23 +18,18 @@ for tick, line in enumerate(sys.stdin):
                       "send": [{"id": id, "to": "b"} for id in ids]}), flush=True)
 """
 
-with open("node.py", "w") as file:
-    file.write(NODE)
+Path("node.py").write_text(NODE)
 
 
-def rehearse(size, plan, exit_code, timeout=None):
-    """Returns the report's lines, without the spaces that align them."""
-    with open("plan", "w") as file:
-        file.write(f"node a python3 node.py {BUNDLES} {size}\nnode b python3 node.py 0 1\n{plan}")
-
-    run = subprocess.run([os.environ["PROGRAM"], "plan", "--deadline", "60s"],
-                         stdout=subprocess.PIPE, text=True, timeout=timeout)
-    assert run.returncode == exit_code, run.stdout[:1000]
-    return [" ".join(line.split()) for line in run.stdout.splitlines()]
+def congest(size, lines, exit_code=0, timeout=None):
+    """Node a sends b its bundles. Returns the report's lines, unaligned, and the seconds that it took."""
+    nodes = [f"node a python3 node.py {BUNDLES} {size}", "node b python3 node.py 0 1"]
+    report, seconds = rehearse(nodes + lines, exit_code, timeout)
+    return [" ".join(line.split()) for line in report.splitlines()], seconds
 
 
 # One bundle fills the link, and the rest are on their way back when the tick ends.
-report = rehearse(LARGEST, f"contact a b from 0 to 1 delay 1 rate {LARGEST}\nstorage a {LARGEST}", 1)
+report, _ = congest(LARGEST, [f"contact a b from 0 to 1 delay 1 rate {LARGEST}", f"storage a {LARGEST}"], exit_code=1)
 load = (BUNDLES - 1) * LARGEST
 assert report[1] == f"Node a holds {load} bytes, but has storage for {LARGEST}.", report[1]
 assert report[-5:] == [f"a b 0-1 {LARGEST} {LARGEST} 50% {BUNDLES - 1}", f"b a 0-1 {LARGEST} 0 0% 0",
@@ -42,11 +37,9 @@ assert report[-5:] == [f"a b 0-1 {LARGEST} {LARGEST} 50% {BUNDLES - 1}", f"b a 0
 
 # A tick doesn't get slower for the bundles that a node with storage holds.
 contact = f"contact a b from 0 to {TICKS - 1} delay 1"
-began = time.monotonic()
-rehearse(1, contact, 0)
-limit = 5 * (time.monotonic() - began)
+_, seconds = congest(1, [contact])
 
 half = BUNDLES // 2
-report = rehearse(1, f"{contact} rate {half}\nstorage a {half}\nstorage b {half}", 0, limit)
+report, _ = congest(1, [f"{contact} rate {half}", f"storage a {half}", f"storage b {half}"], timeout=5 * seconds)
 assert report[-6:] == [f"a b 0-{TICKS - 1} {half} {half} 0% {half}", f"b a 0-{TICKS - 1} {half} 0 0% 0",
                        "", "NODE STORAGE PEAK AT", f"a {half} {half} 0", f"b {half} {half} 1"], report[-6:]

@@ -4,15 +4,16 @@
 Each node creates a bundle in each of the first ticks, for the node that's HOPS ahead of it. To time
 a larger run, pass the number of nodes and the number of those ticks.
 """
-import os
-import subprocess
 import sys
+from pathlib import Path
+
+from harness import rehearse
 
 NODES, TICKS = map(int, sys.argv[1:]) if sys.argv[1:] else (66, 500)
 HOPS, DELAY = 3, 2
 
 # The first node's first payload is far larger than a pipe, and all payloads are checked on arrival.
-NODE = """
+Path("node.py").write_text("""
 import json, sys
 ahead, destination, ticks = sys.argv[1], sys.argv[2], int(sys.argv[3])
 payload = lambda id: id * (1_000_000 if id == "n0-0" else 1)
@@ -24,26 +25,21 @@ for line in sys.stdin:
     send = [{"id": bundle["id"], "to": ahead, "payload": payload(bundle["id"])}
             for bundle in message["arrived"] + create if bundle["destination"] != me]
     print(json.dumps({"ack": now, "create": create, "send": send}), flush=True)
-"""
+""")
 
 
 def name(position):
     return f"n{position % NODES}"
 
 
-with open("node.py", "w") as file:
-    file.write(NODE)
+plan = []
+for node in range(NODES):
+    plan.append(f"node {name(node)} python3 node.py {name(node + 1)} {name(node + HOPS)} {TICKS}")
+    plan += [f"contact {name(node)} {name(node + 1)} from {first} to {first + 9} delay {DELAY}"
+             for first in range(0, TICKS + HOPS * DELAY, 10)]
 
-with open("ring.plan", "w") as file:
-    for node in range(NODES):
-        print(f"node {name(node)} python3 node.py {name(node + 1)} {name(node + HOPS)} {TICKS}", file=file)
-        for first in range(0, TICKS + HOPS * DELAY, 10):
-            print(f"contact {name(node)} {name(node + 1)} from {first} to {first + 9} delay {DELAY}", file=file)
-
-report = subprocess.run([os.environ["PROGRAM"], "ring.plan", "--deadline", "60s"],
-                        check=True, stdout=subprocess.PIPE, text=True).stdout.splitlines()
-
-rows = report[3:-3]
+report, _ = rehearse(plan)
+rows = report.splitlines()[3:-3]
 assert len(rows) == NODES * TICKS, len(rows)
 for index, row in enumerate(rows):
     tick, node = divmod(index, NODES)

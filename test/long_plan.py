@@ -3,45 +3,40 @@
 
 Each plan is timed against one of the same length that has a single contact.
 """
-import os
 import random
-import subprocess
-import time
+from pathlib import Path
+
+from harness import rehearse
 
 TICKS = 60_000
 PAIRS = ["a b", "b c", "a c"]
 
-with open("node.sh", "w") as file:
-    file.write('tick=0; while read -r _; do echo "{\\"ack\\":$tick}"; tick=$((tick + 1)); done')
+Path("node.sh").write_text('tick=0; while read -r _; do echo "{\\"ack\\":$tick}"; tick=$((tick + 1)); done')
 
 
-def rehearse(contacts, timeout=None, outages=()):
+def time_plan(contacts, timeout=None, outages=()):
     """Takes the nodes, first tick and last tick of each line, and returns the seconds that it took."""
-    with open("plan", "w") as file:
-        file.writelines(f"node {name} sh node.sh\n" for name in "abcd")
-        file.writelines(f"contact {pair} from {first} to {last} delay 1\n" for pair, first, last in contacts)
-        file.writelines(f"offline {name} from {first} to {last}\n" for name, first, last in outages)
-
-    began = time.monotonic()
-    report = subprocess.run([os.environ["PROGRAM"], "plan", "--deadline", "60s"],
-                            check=True, stdout=subprocess.PIPE, text=True, timeout=timeout).stdout
+    plan = [f"node {name} sh node.sh" for name in "abcd"]
+    plan += [f"contact {pair} from {first} to {last} delay 1" for pair, first, last in contacts]
+    plan += [f"offline {name} from {first} to {last}" for name, first, last in outages]
+    report, seconds = rehearse(plan, timeout=timeout)
     assert report.startswith(f"The rehearsal finished at tick {TICKS}.\n"), report
-    return time.monotonic() - began
+    return seconds
 
 
-limit = 5 * rehearse([("a b", 0, TICKS - 1)])
+limit = 5 * time_plan([("a b", 0, TICKS - 1)])
 
 # A delay that changes as the satellites move takes a new contact each time.
-rehearse([(pair, tick, tick) for tick in range(TICKS) for pair in PAIRS], limit)
+time_plan([(pair, tick, tick) for tick in range(TICKS) for pair in PAIRS], limit)
 
 # It doesn't matter whether the other contacts are over or still to come, or how they're listed.
 for ticks in [range(TICKS // 2), range(TICKS // 2, TICKS)]:
     contacts = [(pair, tick, tick) for tick in ticks for pair in PAIRS] + [("c d", 0, TICKS - 1)]
     random.Random(0).shuffle(contacts)
-    rehearse(contacts, limit)
+    time_plan(contacts, limit)
 
 # Nor do outages slow it, whether they're over, still to come, or all cover the same ticks.
 outages = [(name, tick, tick) for tick in range(0, TICKS, 2) for name in "ab"]
 outages += [(name, tick, TICKS + tick) for tick in range(TICKS) for name in "cd"]
 random.Random(0).shuffle(outages)
-rehearse([(pair, 0, TICKS - 1) for pair in PAIRS + ["c d"]], limit, outages)
+time_plan([(pair, 0, TICKS - 1) for pair in PAIRS + ["c d"]], limit, outages)

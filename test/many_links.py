@@ -5,19 +5,17 @@ One node does all the sending. Each plan is timed against the same sends with no
 the same links with no sends.
 """
 import itertools
-import os
-import subprocess
-import time
+from pathlib import Path
+
+from harness import rehearse
 
 BUNDLES = 200_000
 SENDER, RECEIVER, *OTHERS = [f"sat{number:03}" for number in range(200)]
 
-with open("idle.sh", "w") as file:
-    file.write('tick=0; while read -r _; do echo "{\\"ack\\":$tick}"; tick=$((tick + 1)); done')
+Path("idle.sh").write_text('tick=0; while read -r _; do echo "{\\"ack\\":$tick}"; tick=$((tick + 1)); done')
 
 # At tick 0 it creates bundles and sends them all.
-with open("sender.py", "w") as file:
-    file.write("""
+Path("sender.py").write_text("""
 import json, sys
 count, to = int(sys.argv[1]), sys.argv[2]
 for tick, line in enumerate(sys.stdin):
@@ -27,24 +25,18 @@ for tick, line in enumerate(sys.stdin):
 """)
 
 
-def rehearse(count, to, lines, timeout=None):
+def time_sends(count, to, lines, timeout=None):
     """Returns the report, and the seconds that it took."""
-    with open("plan", "w") as file:
-        file.write(f"node {SENDER} python3 sender.py {count} {to}\nnode {RECEIVER} python3 sender.py 0 {to}\n")
-        file.writelines(f"node {name} sh idle.sh\n" for name in OTHERS)
-        file.writelines(f"{line}\n" for line in lines)
-
-    began = time.monotonic()
-    report = subprocess.run([os.environ["PROGRAM"], "plan", "--deadline", "60s"],
-                            check=True, stdout=subprocess.PIPE, timeout=timeout).stdout
-    return report, time.monotonic() - began
+    nodes = [f"node {SENDER} python3 sender.py {count} {to}", f"node {RECEIVER} python3 sender.py 0 {to}"]
+    nodes += [f"node {name} sh idle.sh" for name in OTHERS]
+    return rehearse(nodes + lines, timeout=timeout)
 
 
 def expect_as_quick(to, used, lines):
     """`used` has those of the plan's lines that matter to the sends."""
-    expected, sending_time = rehearse(BUNDLES, to, used)
-    _, idle_time = rehearse(0, to, lines)
-    report, _ = rehearse(BUNDLES, to, lines, timeout=4 * (sending_time + idle_time))
+    expected, sending_time = time_sends(BUNDLES, to, used)
+    _, idle_time = time_sends(0, to, lines)
+    report, _ = time_sends(BUNDLES, to, lines, timeout=4 * (sending_time + idle_time))
     assert report == expected
 
 

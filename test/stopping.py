@@ -2,13 +2,12 @@
 """Checks, with real processes, that a node gets SIGTERM and a second before it's killed."""
 import os
 import signal
-import subprocess
 import time
+from pathlib import Path
 
-SIGNALS = [signal.SIGINT, signal.SIGTERM, signal.SIGHUP]
+from harness import SIGNALS, start
 
-with open("saver.py", "w") as file:
-    file.write("""
+Path("saver.py").write_text("""
 import json, os, signal, sys
 def save(*_):
     open(sys.argv[1] + ".saved", "w").close()
@@ -18,20 +17,6 @@ open(sys.argv[1] + ".ready", "w").close()
 for line in sys.stdin:
     print(json.dumps({"ack": json.loads(line)["tick"]}), flush=True)
 """)
-
-
-def start(plan, *options):
-    with open("plan", "w") as file:
-        file.write(plan)
-
-    return subprocess.Popen([os.environ["PROGRAM"], "plan", *options], stdout=subprocess.PIPE, text=True,
-                            preexec_fn=restore_signals)
-
-
-def restore_signals():
-    """A signal that's ignored here, as under nohup, would be ignored by the harness too."""
-    for kind in SIGNALS:
-        signal.signal(kind, signal.SIG_DFL)
 
 
 def wait_until_ready(names):
@@ -45,7 +30,7 @@ def wait_until_ready(names):
 
 # Quick nodes save their state, whichever part of a tick the signal comes in.
 for kind in SIGNALS * 20:
-    harness = start("node a python3 saver.py a\nnode b python3 saver.py b\ncontact a b from 0 to 9999999 delay 1\n")
+    harness = start(["node a python3 saver.py a", "node b python3 saver.py b", "contact a b from 0 to 9999999 delay 1"])
     wait_until_ready("ab")
     time.sleep(0.05)
     harness.send_signal(kind)
@@ -56,8 +41,7 @@ for kind in SIGNALS * 20:
         os.remove(f"{name}.saved")
 
 # It begins to read tick 1's message, which is far larger than a pipe, and goes on as its name says.
-with open("reader.py", "w") as file:
-    file.write("""
+Path("reader.py").write_text("""
 import os, signal, sys, time
 name, acknowledges = sys.argv[1], sys.argv[2] == "True"
 def save(*_):
@@ -77,8 +61,7 @@ if name == "suspended": os.kill(os.getpid(), signal.SIGSTOP)
 time.sleep(100)
 """)
 
-with open("sender.py", "w") as file:
-    file.write("""
+Path("sender.py").write_text("""
 import json, sys
 input()
 print(json.dumps({"ack": 0, "create": [{"id": to, "destination": to} for to in sys.argv[1:]],
@@ -92,11 +75,11 @@ NAMES = ["quick", "slow", "talkative", "stubborn", "suspended", "wrapped", "deaf
 # However a rehearsal ends, only the node that has stopped reading goes without SIGTERM.
 for ending, acknowledges, kind in [("was interrupted", False, signal.SIGINT), ("stopped", False, None),
                                    ("finished", True, None), ("finished", True, signal.SIGTERM)]:
-    plan = f"node sender python3 sender.py {' '.join(NAMES)}\n"
+    plan = [f"node sender python3 sender.py {' '.join(NAMES)}"]
     for name in NAMES:
         command = f"python3 reader.py {name} {acknowledges}"
-        plan += f"node {name} sh -c '{command}; :'\n" if name == "wrapped" else f"node {name} {command}\n"
-        plan += f"contact sender {name} from 0 to 0 delay 1\n"
+        plan.append(f"node {name} sh -c '{command}; :'" if name == "wrapped" else f"node {name} {command}")
+        plan.append(f"contact sender {name} from 0 to 0 delay 1")
 
     harness = start(plan, "--deadline", "60s" if kind else "5s")
     wait_until_ready(NAMES)
