@@ -5,32 +5,22 @@ Run it in an empty folder, with the built program's path in PROGRAM.
 """
 import itertools
 import os
+import shlex
 import signal
 import sys
 import time
 from pathlib import Path
 
 sys.path.insert(0, str(Path(__file__).resolve().parent.parent / "test"))
-from harness import rehearse, start
+from harness import SENDS, rehearse, start
 
 NODES = 300
 
-# In each tick with a link, it creates bundles and sends them to one node.
-Path("ring.py").write_text("""
-import json, sys
-to, count = sys.argv[1], int(sys.argv[2])
-for line in sys.stdin:
-    message = json.loads(line)
-    ids = [f"{message['node']}-{message['tick']}-{n}" for n in range(count if message["links"] else 0)]
-    print(json.dumps({"ack": message["tick"], "create": [{"id": id, "destination": to} for id in ids],
-                      "send": [{"id": id, "to": to} for id in ids]}), flush=True)
-open("done", "w").close()
-""")
-
 
 def ring(count, pairs):
+    """In each tick of its contacts, each node sends `count` new bundles to the next."""
     name = lambda at: f"sat{at % NODES:03}"
-    return ([f"node {name(at)} python3 ring.py {name(at + 1)} {count}" for at in range(NODES)]
+    return ([f"node {name(at)} {SENDS} {count} {name(at + 1)} --ticks 100" for at in range(NODES)]
             + [f"contact {name(a)} {name(b)} from 0 to 99 delay 1" for a, b in pairs])
 
 
@@ -58,9 +48,9 @@ time.sleep(15)
 expect_report_after_sigterm(harness, "The rehearsal was interrupted at tick ")
 
 # A signal a second after the nodes have exited.
-os.remove("done")
-harness = start(["node a python3 ring.py b 50", "node b python3 ring.py a 50", "contact a b from 0 to 29999 delay 1"],
-                "--deadline", "60s")
+then_done = shlex.quote(f"{SENDS} 50 a --ticks 30000; touch done")
+harness = start([f"node a {SENDS} 50 b --ticks 30000", f"node b sh -c {then_done}",
+                 "contact a b from 0 to 29999 delay 1"], "--deadline", "60s")
 while not os.path.exists("done"):
     time.sleep(0.1)
 time.sleep(1)

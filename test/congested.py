@@ -1,29 +1,14 @@
 #!/usr/bin/env python3
 """Runs congested plans with the built program, at the largest sizes and with many bundles."""
-from pathlib import Path
-
-from harness import rehearse
+from harness import SENDS, rehearse
 
 LARGEST = 1_000_000_000_000
 BUNDLES, TICKS = 200_000, 20_000
 
-# At tick 0 it creates bundles of one size and sends them all, and after that it only acknowledges.
-NODE = """
-import json, sys
-count, size = map(int, sys.argv[1:])
-for tick, line in enumerate(sys.stdin):
-    ids = [f"x{number}" for number in range(count if tick == 0 else 0)]
-    print(json.dumps({"ack": tick,
-                      "create": [{"id": id, "destination": "far", "size": size} for id in ids],
-                      "send": [{"id": id, "to": "b"} for id in ids]}), flush=True)
-"""
-
-Path("node.py").write_text(NODE)
-
 
 def congest(size, lines, exit_code=0, timeout=None):
     """Node a sends b its bundles. Returns the report's lines, unaligned, and the seconds that it took."""
-    nodes = [f"node a python3 node.py {BUNDLES} {size}", "node b python3 node.py 0 1"]
+    nodes = [f"node a {SENDS} {BUNDLES} b --destination far --size {size}", f"node b {SENDS} 0 a"]
     report, seconds = rehearse(nodes + lines, exit_code, timeout)
     return [" ".join(line.split()) for line in report.splitlines()], seconds
 

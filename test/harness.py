@@ -1,11 +1,17 @@
 """What the scripts share: running the built program, whose path is in PROGRAM, and some nodes."""
 import os
+import shlex
 import signal
 import subprocess
 import time
 from pathlib import Path
 
 SIGNALS = [signal.SIGINT, signal.SIGTERM, signal.SIGHUP]
+
+# The commands that run the nodes in nodes/, as they're written in a plan.
+NODES_FOLDER = Path(__file__).resolve().parent / "nodes"
+IDLE = shlex.join(["sh", str(NODES_FOLDER / "idle.sh")])
+SENDS = shlex.join(["python3", str(NODES_FOLDER / "sender.py")])
 
 
 def start(plan, *options):

@@ -4,19 +4,16 @@
 Each plan is timed against one of the same length that has a single contact.
 """
 import random
-from pathlib import Path
 
-from harness import rehearse
+from harness import IDLE, rehearse
 
 TICKS = 60_000
 PAIRS = ["a b", "b c", "a c"]
 
-Path("node.sh").write_text('tick=0; while read -r _; do echo "{\\"ack\\":$tick}"; tick=$((tick + 1)); done')
-
 
 def time_plan(contacts, timeout=None, outages=()):
     """Takes the nodes, first tick and last tick of each line, and returns the seconds that it took."""
-    plan = [f"node {name} sh node.sh" for name in "abcd"]
+    plan = [f"node {name} {IDLE}" for name in "abcd"]
     plan += [f"contact {pair} from {first} to {last} delay 1" for pair, first, last in contacts]
     plan += [f"offline {name} from {first} to {last}" for name, first, last in outages]
     report, seconds = rehearse(plan, timeout=timeout)

@@ -5,30 +5,17 @@ One node does all the sending. Each plan is timed against the same sends with no
 the same links with no sends.
 """
 import itertools
-from pathlib import Path
 
-from harness import rehearse
+from harness import IDLE, SENDS, rehearse
 
 BUNDLES = 200_000
 SENDER, RECEIVER, *OTHERS = [f"sat{number:03}" for number in range(200)]
 
-Path("idle.sh").write_text('tick=0; while read -r _; do echo "{\\"ack\\":$tick}"; tick=$((tick + 1)); done')
-
-# At tick 0 it creates bundles and sends them all.
-Path("sender.py").write_text("""
-import json, sys
-count, to = int(sys.argv[1]), sys.argv[2]
-for tick, line in enumerate(sys.stdin):
-    ids = [f"x{number}" for number in range(count if tick == 0 else 0)]
-    print(json.dumps({"ack": tick, "create": [{"id": id, "destination": to} for id in ids],
-                      "send": [{"id": id, "to": to} for id in ids]}), flush=True)
-""")
-
 
 def time_sends(count, to, lines, timeout=None):
     """Returns the report, and the seconds that it took."""
-    nodes = [f"node {SENDER} python3 sender.py {count} {to}", f"node {RECEIVER} python3 sender.py 0 {to}"]
-    nodes += [f"node {name} sh idle.sh" for name in OTHERS]
+    nodes = [f"node {SENDER} {SENDS} {count} {to}", f"node {RECEIVER} {SENDS} 0 {to}"]
+    nodes += [f"node {name} {IDLE}" for name in OTHERS]
     return rehearse(nodes + lines, timeout=timeout)
 
 
