@@ -28,6 +28,13 @@ pub fn register(program: Str, answers: [Text], pause: Duration = 0s, code: Int =
   Exec.register(program, Script { steps: answering(answers, pause) + [:read_to_end], code })
 }
 
+// The nodes of `one_contact`. Node a sends a bundle to b, which takes `pause` to start.
+pub fn register_nodes(pause: Duration) {
+  starting: List<ScriptStep> = [:sleep(pause)]
+  register("a", [sends_x, ack(1)])
+  Exec.register("b", Script { steps: starting + answering(idle(2)) + [:read_to_end] })
+}
+
 // Runs the scene on a simulated machine that has the real main, and `text` in the file "plan".
 pub fn with_plan(text: Str, scene: fn()) {
   scenarios.run(main.main, autostart: false, files: [("plan", text)], scene)
