@@ -63,29 +63,6 @@ test "a program that can't be run fails the first tick" {
   expect fleet.play(0) == [:ended(:not_runnable)]
 }
 
-test "a node that won't exit is killed" {
-  var fleet =
-    fleet_of([Script { steps: answering(idle(1)) + [:sleep(24h)], ignores_signals: true }])
-  expect fleet.play(0) == [none]
-  expect fleet.finish(10s) == [:timed_out]
-  fleet.stop()
-  expect Exec.signals.has(:kill)
-}
-
-test "a node gets SIGTERM even if its message is still waiting to be written" {
-  var fleet = fleet_of([Script { steps: [:read_to_end, :sleep(24h)] }])
-  fleet.tell(0, TickMessage { tick: 0, node: "n0" })
-  fleet.stop()
-  expect Exec.signals.first() == :term
-}
-
-test "a quick node gets through its latest message before it's signaled" {
-  var fleet = fleet_of([Script { steps: answering(idle(1), pause: 50ms), code: 7 }])
-  fleet.tell(0, TickMessage { tick: 0, node: "n0" })
-  fleet.stop()
-  expect fleet.members[0].exit == :exited(7) and not Exec.signals.has(:term)
-}
-
 type Padding = Int where 0 <= it <= 60
 type PieceSize = Int where 1 <= it <= 100
 

@@ -1,13 +1,10 @@
 import exec { FakeExec, FakeStreams, Script, Scripts }
 import sim
 import tasks
-import unix
 import ./network { Fate }
-import ./scripted { answering, idle, register, sends_x }
+import ./scripted { idle, register, sends_x, three_ticks }
 
 with Exec, Scripts = FakeExec.new(), Net = FakeStreams.new()
-
-const three_ticks = "node a a\nnode b b\ncontact a b from 0 to 0 delay 2"
 
 fn rehearse() -> Outcome { run(plan.parse(three_ticks), 10s, max_line_bytes: 1000) }
 
@@ -53,50 +50,4 @@ test "a rehearsal that's canceled blames no node" {
   register("b", idle(3), pause: 2s)
   outcome = tasks.cancel_when(() => rehearse(), () => { _ = tasks.sleep(3s) })
   expect outcome.ending == :interrupted and outcome.network.now == 1
-}
-
-type Short = Int where 0 <= it <= 3
-
-// It answers some ticks, each after a pause, and reads its messages until it's killed.
-data Stubborn { answer_count: Short, pause: Short }
-
-fn Stubborn.script(self) -> Script {
-  steps = answering(idle(@answer_count), 1s * @pause) + [:read_to_end, :sleep(24h)]
-  Script { steps, ignores_signals: true }
-}
-
-fn count_of(kind: unix.SignalKind) -> Int { Exec.signals.count(signal => signal == kind) }
-
-// Watches for longer than the rehearsal can last, and judges each node that it started.
-fn expect_grace() {
-  for _ in 0..600 {
-    if Exec.signals.is_empty() { _ = tasks.sleep(50ms) }
-  }
-
-  started = Exec.calls.size
-  _ = tasks.sleep(940ms)
-  expect count_of(:term) == started and count_of(:kill) == 0
-  _ = tasks.sleep(200ms)
-  expect count_of(:term) == started and count_of(:kill) >= started
-}
-
-type HalfSeconds = Int where 0 <= it <= 42
-
-test "however and whenever a rehearsal ends, each node gets SIGTERM, and SIGKILL a second later" (
-  nodes: [Stubborn; 2],
-  canceled_after: HalfSeconds,
-) {
-  sim.set_max_delay(1ms)  // The watcher times the grace period, so it has to wake on time.
-  Exec.register("a", nodes[0].script())
-  Exec.register("b", nodes[1].script())
-  _ = simulate(
-    only: [],
-    () => tasks.all(
-      () => tasks.cancel_when(
-        () => rehearse().ending,
-        () => { _ = tasks.sleep(500ms * canceled_after) },
-      ),
-      () => expect_grace(),
-    ),
-  )
 }

@@ -8,6 +8,9 @@ with scenarios
 // Its ticks are 0 and 1, and each node's program has the node's name.
 pub const one_contact = "node a a\nnode b b\ncontact a b from 0 to 0 delay 1"
 
+// The same nodes, with ticks 0 to 2.
+pub const three_ticks = "node a a\nnode b b\ncontact a b from 0 to 0 delay 2"
+
 // Node a's answer to tick 0, in which it sends b a new bundle.
 pub const sends_x = `{"ack":0,"create":[{"id":"x","destination":"b"}],"send":[{"id":"x","to":"b"}]}`
 
