@@ -140,68 +140,11 @@ RandomNodes is Nodes {
   }
 
   fn acknowledges(edit self, node: Str, tick: Int) -> Text {
-    var create = List<Text>(), send = List<Text>(), drop = List<Text>()
-    match @misdeed(node, tick) {
-      some(:reuses_an_id) => {
-        // Only the first such node in the plan gets the id, and only once.
-        @requests.push(Request { node, tick, id: "prize", action: :create("a") })
-        for _ in 0..2 { create.push(`{"id":"prize","destination":"a"}`) }
-      }
-      some(:sends_anothers) =>
-        send.push(json.object().put("id", @steal(node)).put("to", "b").finish())
-      some(:drops_anothers) => drop.push(json.object().put("id", @steal(node)).finish())
-      else => {}
-    }
-
-    hoards = @misdeed(node, tick) == :hoards
-    if hoards or @rng.below(2) == 0 {
-      id = "{node}{tick}"
-      destination = names[@rng.below(3)]
-      size: Int? = if hoards { 7 } else { @draw_bytes(3) }
-      @created[id] = Created { destination, tick, size }
-      @held.push((node, id))
-      @requests.push(Request { node, tick, id, action: :create(destination) })
-      entry = json.object().put("id", id).put("destination", destination)
-      create.push(
-        if size is some(bytes) { entry.put("size", bytes).finish() } else { entry.finish() }
-      )
-    }
-
-    // A node drops what it has no room for, unless it's about to stop the rehearsal anyway.
-    is_careful = @misdeed(node, tick) is none | some(:talks_on)
-    var load = 0
-    for (holder, id) in copy @held {
-      if holder != node { continue }
-      to = names[@rng.below(3)]
-      is_full = @is_too_much(id, node, to, tick)
-      is_kept = @rng.below(4) == 0
-      stays = is_kept or is_full or @window(node, to, tick) is none
-      lacks_room = stays and @storage.get(node) is some(storage) and load + @size(id) > storage
-      is_dropped = (is_careful and lacks_room) or @rng.below(8) == 0
-      if stays and not is_dropped { load += @size(id) }
-      if is_kept and not is_dropped { continue }
-
-      @held.retain(each => each.1 != id)
-      if is_dropped {
-        @settled.push(id)
-        @requests.push(Request { node, tick, id, action: :drop })
-        drop.push(json.object().put("id", id).finish())
-        continue
-      }
-
-      action: Action = if is_full { :send_too_much(to) } else { :send(to) }
-      @requests.push(Request { node, tick, id, action })
-      @promises.push(match @window(node, to, tick) {
-        some(window) if not is_full => Promise { id, node: to, due: tick + window.delay }
-        else => Promise { id, node, due: tick + 1, is_full }
-      })
-
-      send.push(json.object().put("id", id).put("to", to).put("payload", "of {id}").finish())
-    }
-
-    lists =
-      "\"create\":[{create.join(",")}],\"send\":[{send.join(",")}],\"drop\":[{drop.join(",")}]"
-    "{opening(node, tick)}{lists}}"
+    var answer = Answer { node, tick }
+    @make_bad_requests(edit answer)
+    @maybe_create(edit answer)
+    @route_bundles(edit answer)
+    answer.line()
   }
 
   fn thinking_time(edit self) -> Duration { 300ms * @rng.below(4) }
@@ -213,12 +156,120 @@ RandomNodes is Nodes {
 
 fn position(node: Str) -> Int { names.find(node) else panic("it's a node") }
 
+// The misdeeds that are requests. `run_node` does those that are ways of answering.
+fn RandomNodes.make_bad_requests(edit self, edit answer: Answer) {
+  match @misdeed(answer.node, answer.tick) {
+    some(:reuses_an_id) => {
+      // Only the first such node in the plan gets the id, and only once.
+      @record(answer, "prize", :create("a"))
+      for _ in 0..2 { answer.create("prize", "a") }
+    }
+    some(:sends_anothers) => answer.send(@steal(answer.node), "b")
+    some(:drops_anothers) => answer.drop(@steal(answer.node))
+    else => {}
+  }
+}
+
+// A node that hoards always creates a bundle, which is larger than any node's storage.
+fn RandomNodes.maybe_create(edit self, edit answer: Answer) {
+  Answer { node, tick, .. } = answer
+  hoards = @misdeed(node, tick) == :hoards
+  if not hoards and @rng.below(2) != 0 { return }
+
+  id = "{node}{tick}"
+  destination = names[@rng.below(3)]
+  size: Int? = if hoards { 7 } else { @draw_bytes(3) }
+  @created[id] = Created { destination, tick, size }
+  @held.push((node, id))
+  @record(answer, id, :create(destination))
+  answer.create(id, destination, size)
+}
+
+// Keeps, sends or drops each bundle that the node holds.
+fn RandomNodes.route_bundles(edit self, edit answer: Answer) {
+  (node, tick) = (copy answer.node, answer.tick)
+  var load = 0
+  for (_, id) in @held.filter(each => each.0 == node) {
+    to = names[@rng.below(3)]
+    is_kept = @rng.below(4) == 0
+    stays = is_kept or @is_too_much(id, node, to, tick) or @window(node, to, tick) is none
+    if (stays and @refuses_load(node, tick, load + @size(id))) or @rng.below(8) == 0 {
+      @drop(edit answer, id)
+      continue
+    }
+
+    if stays { load += @size(id) }
+    if not is_kept { @send(edit answer, id, to) }
+  }
+}
+
+// A node drops what it has no room for, unless it's about to stop the rehearsal anyway.
+fn RandomNodes.refuses_load(self, node: Str, tick: Int, load: Int) -> Bool {
+  is_careful = @misdeed(node, tick) is none | some(:talks_on)
+  is_careful and @storage.get(node) is some(storage) and load > storage
+}
+
+fn RandomNodes.drop(edit self, edit answer: Answer, id: Str) {
+  @held.retain(each => each.1 != id)
+  @settled.push(id)
+  @record(answer, id, :drop)
+  answer.drop(id)
+}
+
+fn RandomNodes.send(edit self, edit answer: Answer, id: Str, to: Str) {
+  Answer { node, tick, .. } = answer
+  is_full = @is_too_much(id, node, to, tick)
+  @held.retain(each => each.1 != id)
+  @promises.push(match @window(node, to, tick) {
+    some(window) if not is_full => Promise { id, node: to, due: tick + window.delay }
+    else => Promise { id, node, due: tick + 1, is_full }
+  })
+
+  @record(answer, id, if is_full { :send_too_much(to) } else { :send(to) })
+  answer.send(id, to, payload: "of {id}")
+}
+
+fn RandomNodes.record(edit self, answer: Answer, id: Str, action: Action) {
+  @requests.push(Request { node: answer.node, tick: answer.tick, id, action })
+}
+
 // Picks a bundle that's with another node, under way, delivered or dropped, if there's one.
 fn RandomNodes.steal(edit self, node: Str) -> Text {
   ids = @created.keys().filter(id => not @held.any(each => each.0 == node and each.1 == id))
   id: Text = @rng.choice(ids) else "nothing"
   @stolen[node] = id
   id
+}
+
+// An acknowledgement that's being written, with the JSON of each request.
+data Answer {
+  node: Text,
+  tick: Int,
+  creates: List<Text> = [],
+  sends: List<Text> = [],
+  drops: List<Text> = [],
+}
+
+fn Answer.create(edit self, id: Str, destination: Str, size: Int? = none) {
+  entry = json.object().put("id", id).put("destination", destination)
+  @creates.push(
+    if size is some(bytes) { entry.put("size", bytes).finish() } else { entry.finish() }
+  )
+}
+
+fn Answer.send(edit self, id: Str, to: Str, payload: Text? = none) {
+  entry = json.object().put("id", id).put("to", to)
+  @sends.push(
+    if payload is some(text) { entry.put("payload", text).finish() } else { entry.finish() }
+  )
+}
+
+fn Answer.drop(edit self, id: Str) { @drops.push(json.object().put("id", id).finish()) }
+
+fn Answer.line(self) -> Text {
+  lists =
+    "\"create\":[{@creates.join(",")}],\"send\":[{@sends.join(",")}],\"drop\":[{@drops.join(",")}]"
+  "{opening(@node, @tick)}{lists}}"
 }
 
 // How an answer begins. Its spaces tell the nodes apart in the record of what was written.
