@@ -8,18 +8,11 @@ import tasks
 import unix
 import server/scenarios { CommandResult, becomes_true, main_host, run_command, start_command, wait }
 import ./main
-
-const names: List<Text> = ["a", "b", "c"]
-
-data Window { ends: List<Text>, first: Int, last: Int, delay: Int, rate: Int? }
+import ./simulation/random_plan { RandomPlan, draw_bytes, names }
+import ./simulation/report_model { Action, ReportModel, Request }
 
 // A bundle that a node has sent, and the node that has to be handed it at tick `due`.
 data Promise { id: Text, node: Text, due: Int, is_full: Bool = false }
-
-// Something that a node asked for. The report is worked out from these alone.
-data Request { node: Text, tick: Int, id: Text, action: Action }
-
-type Action = create(destination: Text) | send(to: Text) | send_too_much(to: Text) | drop
 
 // What a node may be set to do wrong. After the first four, its answer isn't carried out.
 table Misdeed    | is_heard: Bool {
@@ -43,9 +36,7 @@ port Nodes {
 }
 
 shared type RandomNodes {
-  windows: List<Window> = [],
-  storage: Map<Text, Int> = Map(),
-  offline: List<(Text, Int)> = [],  // A node and a tick.
+  plan: RandomPlan = RandomPlan {},
   rng: random.Rng = random.new(0),
   latest_tick: Map<Text, Int> = Map(),
   created: Map<Text, Created> = Map(),
@@ -66,67 +57,23 @@ with scenarios, Nodes = RandomNodes {}
 // The seed decides the plan, and all that the nodes go on to do.
 fn RandomNodes.draw_plan(edit self, seed: u64) -> Text {
   @rng = random.new(seed)
-  for (one, other) in [("a", "b"), ("c", "b"), ("a", "c")] {
-    var first = @rng.below(3)
-    for _ in 0..1 + @rng.below(2) {
-      last = first + @rng.below(3)
-      delay = 1 + @rng.below(3)
-      rate = @draw_bytes(3)
-      @windows.push(Window { ends: [one, other], first, last, delay, rate })
-      first = last + 1 + @rng.below(2)
-    }
+  @plan = RandomPlan.draw(edit @rng)
+  @plan.text
+}
+
+fn RandomNodes.model(self) -> ReportModel {
+  ReportModel {
+    plan: @plan,
+    requests: @requests,
+    sizes: Map.of(@created.keys(), id => (id, @size(id))),
   }
-
-  nodes = names.map(name => "node {name} {name}\n")
-  contacts = @windows.map(window => {
-    Window { ends, first, last, delay, .. } = window
-    rate = window.rate.map(bytes => " rate {bytes}") else ""
-    "contact {ends.join(" ")} from {first} to {last} delay {delay}{rate}\n"
-  })
-
-  for name in names {
-    if @draw_bytes(6) is some(bytes) { @storage[name] = bytes }
-  }
-
-  storage = @storage.map((name, bytes) => "storage {name} {bytes}\n")
-  (storage.reversed() + @draw_outages() + nodes + contacts).join("")
-}
-
-// Lines that may overlap, miss every contact or run past the end. Some plans have none.
-fn RandomNodes.draw_outages(edit self) -> List<Text> {
-  List.filled_by(@rng.below(4), _ => {
-    node = names[@rng.below(3)]
-    first = @rng.below(8)
-    last = first + @rng.below(4)
-    for tick in first..=last { @offline.push((node, tick)) }
-    "offline {node} from {first} to {last}\n"
-  })
-}
-
-// A size or a limit, which is sometimes left out.
-fn RandomNodes.draw_bytes(edit self, most: Int) -> Int? {
-  if @rng.below(3) == 0 { none } else { 1 + @rng.below(most) }
-}
-
-fn RandomNodes.are_online(self, one: Str, other: Str, tick: Int) -> Bool {
-  not @offline.has((one, tick)) and not @offline.has((other, tick))
-}
-
-fn RandomNodes.window(self, from: Str, to: Str, tick: Int) -> Window? {
-  if not @are_online(from, to, tick) { return none }
-  for window in @windows {
-    joins = from != to and window.ends.has(from) and window.ends.has(to)
-    if joins and window.first <= tick <= window.last { return window }
-  }
-
-  none
 }
 
 fn RandomNodes.size(self, id: Str) -> Int { @created.get(id)?.size else 1 }
 
 // Whether the link is open, and the bundle is too large for what this tick's sends have left of it.
 fn RandomNodes.is_too_much(self, id: Str, from: Str, to: Str, tick: Int) -> Bool {
-  rate = @window(from, to, tick)?.rate else return false
+  rate = @plan.window(from, to, tick)?.rate else return false
   ahead =
     @requests.filter(each => each.node == from and each.tick == tick and each.action == :send(to))
   ahead.sum(request => @size(request.id)) + @size(id) > rate
@@ -178,7 +125,7 @@ fn RandomNodes.maybe_create(edit self, edit answer: Answer) {
 
   id = "{node}{tick}"
   destination = names[@rng.below(3)]
-  size: Int? = if hoards { 7 } else { @draw_bytes(3) }
+  size: Int? = if hoards { 7 } else { draw_bytes(edit @rng, 3) }
   @created[id] = Created { destination, tick, size }
   @held.push((node, id))
   @record(answer, id, :create(destination))
@@ -192,7 +139,7 @@ fn RandomNodes.route_bundles(edit self, edit answer: Answer) {
   for (_, id) in @held.filter(each => each.0 == node) {
     to = names[@rng.below(3)]
     is_kept = @rng.below(4) == 0
-    stays = is_kept or @is_too_much(id, node, to, tick) or @window(node, to, tick) is none
+    stays = is_kept or @is_too_much(id, node, to, tick) or @plan.window(node, to, tick) is none
     if (stays and @refuses_load(node, tick, load + @size(id))) or @rng.below(8) == 0 {
       @drop(edit answer, id)
       continue
@@ -206,7 +153,7 @@ fn RandomNodes.route_bundles(edit self, edit answer: Answer) {
 // A node drops what it has no room for, unless it's about to stop the rehearsal anyway.
 fn RandomNodes.refuses_load(self, node: Str, tick: Int, load: Int) -> Bool {
   is_careful = @misdeed(node, tick) is none | some(:talks_on)
-  is_careful and @storage.get(node) is some(storage) and load > storage
+  is_careful and @plan.storage.get(node) is some(storage) and load > storage
 }
 
 fn RandomNodes.drop(edit self, edit answer: Answer, id: Str) {
@@ -220,7 +167,7 @@ fn RandomNodes.send(edit self, edit answer: Answer, id: Str, to: Str) {
   Answer { node, tick, .. } = answer
   is_full = @is_too_much(id, node, to, tick)
   @held.retain(each => each.1 != id)
-  @promises.push(match @window(node, to, tick) {
+  @promises.push(match @plan.window(node, to, tick) {
     some(window) if not is_full => Promise { id, node: to, due: tick + window.delay }
     else => Promise { id, node, due: tick + 1, is_full }
   })
@@ -291,7 +238,7 @@ fn written(node: Str, tick: Int) -> Written {
 
 fn RandomNodes.read_message(edit self, node: Str, tick: Int, line: Str) fails json.Error {
   message = json.parse(line)
-  expect message.at("storage").opt_int() == @storage.get(node)
+  expect message.at("storage").opt_int() == @plan.storage.get(node)
 
   var links = List<(Text, Int, Int?)>()
   for link in message.at("links").items() {
@@ -299,7 +246,7 @@ fn RandomNodes.read_message(edit self, node: Str, tick: Int, line: Str) fails js
   }
 
   expect links.sorted_by(link => link.0[..]) == names.filter_map(
-    to => @window(node, to, tick).map(window => (to, window.delay, window.rate))
+    to => @plan.window(node, to, tick).map(window => (to, window.delay, window.rate))
   )
 
   for list in ["arrived", "returned"] {
@@ -329,112 +276,6 @@ fn RandomNodes.has_each_bundle_once(self) -> Bool {
     settled = @settled.count(each => each == id)
     held + settled + @promises.count(promise => promise.id == id and @is_pending(promise)) == 1
   })
-}
-
-// A bundle's line in the report, with one space between its words.
-data Row { text: Text, fate: Text, took: Int? }
-
-// Replays one bundle's requests, of which the first created it, with the clock stopped at `now`.
-fn RandomNodes.row(self, requests: [Request], now: Int) -> Row {
-  Request { node: source, tick: created, id, action } = requests[0]
-  :create(destination) = action else panic("a bundle is created first")
-  var route = source, fate = "held by {source}", returns = 0, took: Int? = none
-  for request in requests[1..] {
-    Request { node, tick, .. } = request
-    if request.action is :drop { fate = "dropped by {node} at {tick}" }
-    if request.action is :send_too_much(_) { returns += 1 }
-    :send(to) = request.action else continue
-    delay = @window(node, to, tick)?.delay else {
-      returns += 1
-      continue
-    }
-
-    arrives = tick + delay
-    route += " [{tick}-{arrives}] {to}"
-    if arrives > now {
-      fate = "dropped in flight"
-      route += " (the clock stopped first)"
-    } else if to == destination {
-      fate = "delivered at {arrives}"
-      took = arrives - created
-    } else {
-      fate = "held by {to}"
-    }
-  }
-
-  time = took.map(ticks => "{ticks}") else "-"
-  Row { text: "{id} {source} {destination} {created} {fate} {time} {returns} {route}", fate, took }
-}
-
-// What counts if the clock stopped at `now`, and only `heard` had answered that tick.
-fn RandomNodes.requests_until(self, now: Int, heard: [Text]) -> List<Request> {
-  @requests
-    .filter(request => request.tick < now or (request.tick == now and heard.has(request.node)))
-    .sorted_by(request => (request.tick, request.node[..]))  // The plan's nodes are alphabetical.
-}
-
-fn RandomNodes.load(self, node: Str, requests: [Request], tick: Int) -> Int {
-  by_bundle = requests.filter(request => request.tick <= tick).group_by(request => request.id)
-  held = by_bundle.filter((_, its_own) => @row(its_own, tick).fate == "held by {node}")
-  held.keys().sum(id => @size(id))
-}
-
-// The tables and the totals.
-fn RandomNodes.table_lines(self, now: Int, heard: [Text]) -> List<Text> {
-  requests = @requests_until(now, heard)
-  @bundle_lines(requests, now) + @link_lines(requests) + @storage_lines(requests, now)
-}
-
-fn RandomNodes.storage_lines(self, requests: [Request], now: Int) -> List<Text> {
-  rows = @storage.map((node, bytes) => {
-    loads = List.filled_by(now + 1, tick => @load(node, requests, tick))
-    peak = loads.max() else panic("there's a tick 0")
-    "{node} {bytes} {peak} {loads.find(peak) else panic("it's one of them")}"
-  })
-
-  if rows.is_empty() { [] } else { ["", "NODE STORAGE PEAK AT"] + rows }
-}
-
-fn RandomNodes.link_lines(self, requests: [Request]) -> List<Text> {
-  var rows = List<Text>()
-  for Window { ends, first, last, rate, .. } in @windows {
-    bytes = rate else continue
-    for (from, to) in [(ends[0], ends[1]), (ends[1], ends[0])] {
-      made = requests.filter(request => request.node == from and first <= request.tick <= last)
-      sent = made.filter(each => each.action == :send(to) and @are_online(from, to, each.tick))
-      carried = sent.sum(request => @size(request.id))
-      used = 100 * carried / (bytes * (last - first + 1))
-      full = made.count(request => request.action == :send_too_much(to))
-      rows.push("{from} {to} {first}-{last} {bytes} {carried} {used}% {full}")
-    }
-  }
-
-  if rows.is_empty() { [] } else { ["", "FROM TO TICKS RATE CARRIED USED FULL"] + rows }
-}
-
-fn RandomNodes.bundle_lines(self, requests: [Request], now: Int) -> List<Text> {
-  rows = requests.group_by(request => request.id).map((_, its_own) => @row(its_own, now))
-  if rows.is_empty() { return ["No bundles were created."] }
-
-  times = rows.filter_map(row => row.took)
-  held = rows.count(row => row.fate.starts_with("held"))
-  dropped = rows.count(row => row.fate.starts_with("dropped"))
-  var lines: List<Text> = ["BUNDLE SOURCE DESTINATION CREATED FATE TOOK RETURNS ROUTE"]
-  lines += rows.map(row => row.text)
-  lines += [
-    "",
-    "Bundles: {rows.size} created, {times.size} delivered, {held} held, {dropped} dropped",
-  ]
-  if times.min() is some(shortest) and times.max() is some(longest) {
-    mean = (F64(times.sum()) / F64(times.size)).to_fixed(1)
-    lines.push("Delivery time in ticks: shortest {shortest}, mean {mean}, longest {longest}")
-  }
-
-  lines
-}
-
-fn RandomNodes.last_tick(self) -> Int {
-  @windows.map(window => window.last + window.delay).max() else 0
 }
 
 type GivesUp {}
@@ -488,12 +329,12 @@ fn parts_of(report: Str) -> (List<Text>, List<Text>) {
 }
 
 fn expect_finished(outcome: CommandResult) {
-  now = Nodes.last_tick()
+  now = Nodes.plan.last_tick()
   expect outcome.exit_code == 0
   expect names.all(name => Nodes.latest_tick.get(name) == now)
   (ending, tables) = parts_of(outcome.stdout)
   expect ending == ["The rehearsal finished at tick {now}."]
-  expect tables == Nodes.table_lines(now, heard: names)
+  expect tables == Nodes.model().table_lines(now, heard: names)
 }
 
 test "the report agrees with what the nodes saw" (seed: u64) {
@@ -521,11 +362,11 @@ fn expect_report_after_failures(outcome: CommandResult) {
     expect written(name, now) != if heard.has(name) { :no } else { :yes }
   }
 
-  expect tables == Nodes.table_lines(now, heard)
+  expect tables == Nodes.model().table_lines(now, heard)
 
   if heard == names {
     expect outcome.exit_code == 0
-    expect ending[0] == "The rehearsal finished at tick {Nodes.last_tick()}."
+    expect ending[0] == "The rehearsal finished at tick {Nodes.plan.last_tick()}."
     expect ending[1..].all(line => line.starts_with("After that, node "))
   } else {
     expect outcome.exit_code == 1 and ending[0] == "The rehearsal stopped at tick {now}."
@@ -542,7 +383,7 @@ fn expect_report_after_signal(report: Str) {
     groups += groups.map(group => group + [name])
   }
 
-  expect groups.any(heard => tables == Nodes.table_lines(now, heard))
+  expect groups.any(heard => tables == Nodes.model().table_lines(now, heard))
 }
 
 fn rehearse_with_failures(seed: u64) {
@@ -586,14 +427,14 @@ fn complaints(node: Str, misdeed: Misdeed, is_first: Bool) -> List<Text> {
 fn rehearse_with_misdeeds(seed: u64, tick: u8, misdeeds: [Misdeed?], play: fn() -> CommandResult) {
   Nodes.misdeeds = misdeeds
   outcome = rehearse(seed, () => {
-    Nodes.bad_tick = Int(tick) % (Nodes.last_tick() + 1)
+    Nodes.bad_tick = Int(tick) % (Nodes.plan.last_tick() + 1)
     play()
   })
 
   // A node may talk on after the last tick.
   now = Nodes.bad_tick
   wrongs = misdeeds.map(misdeed => {
-    if misdeed == :talks_on and now == Nodes.last_tick() { none } else { misdeed }
+    if misdeed == :talks_on and now == Nodes.plan.last_tick() { none } else { misdeed }
   })
 
   heard = names.filter(name => misdeeds[position(name)]?.is_heard else true)
@@ -601,8 +442,8 @@ fn rehearse_with_misdeeds(seed: u64, tick: u8, misdeeds: [Misdeed?], play: fn() 
   for at, name in names {
     misdeed = wrongs[at] else continue
     faults += complaints(name, misdeed, is_first: not misdeeds[..at].has(:reuses_an_id))
-    load = Nodes.load(name, Nodes.requests_until(now, heard), now)
-    if misdeed.is_heard and Nodes.storage.get(name) is some(storage) and load > storage {
+    load = Nodes.model().final_load(name, now, heard)
+    if misdeed.is_heard and Nodes.plan.storage.get(name) is some(storage) and load > storage {
       faults.push("Node {name} holds {load} bytes, but has storage for {storage}.")
     }
   }
@@ -612,7 +453,7 @@ fn rehearse_with_misdeeds(seed: u64, tick: u8, misdeeds: [Misdeed?], play: fn() 
   (ending, tables) = parts_of(outcome.stdout)
   expect outcome.exit_code == 1 and ending == ["The rehearsal stopped at tick {now}."] + faults
   expect names.all(name => Nodes.latest_tick.get(name) == now)
-  expect tables == Nodes.table_lines(now, heard)
+  expect tables == Nodes.model().table_lines(now, heard)
 }
 
 test "every node that does wrong is named, and every bundle is accounted for" (
@@ -634,7 +475,7 @@ test "wrongdoing is reported alike in whatever order the processes run" (
 test "nodes may talk on after the last tick, in whatever order the processes run" (seed: u64) {
   Nodes.misdeeds = [:talks_on, none, :talks_on]
   expect_finished(rehearse(seed, () => {
-    Nodes.bad_tick = Nodes.last_tick()
+    Nodes.bad_tick = Nodes.plan.last_tick()
     simulate(only: [], () => run_command("plan"))
   }))
 }
