@@ -1,5 +1,4 @@
-import exec { FakeExec, FakeStreams, Script, Scripts }
-import sim
+import exec { FakeExec, FakeStreams, Scripts }
 import tasks
 import ./network { Fate }
 import ./scripted { idle, register, sends_x, three_ticks }
