@@ -1,10 +1,24 @@
 # rehearse
-Rehearses delay-tolerant routing software for a satellite constellation. It runs each node's program as a process of its own, plays a contact plan on a shared virtual clock, carries bundles between the nodes, and reports what became of each.
+This program lets you try out a satellite constellation's delay-tolerant routing software on the ground, before launch. You give it a *plan*, which lists the *nodes*, such as satellites and ground stations, and says when each pair of them can talk. It runs each node's program as a process of its own, and plays the plan on a shared virtual clock, one *tick* at a time. The nodes create *bundles* of data and pass them on. The harness carries those over the links, and at the end it reports what became of each.
+
+## Running a rehearsal
+In examples/relay.plan, Oslo and Perth send each other bundles by way of a satellite. All three nodes run a small router that's written in Python 3.
+
+    # Two ground stations that can only reach each other through a passing satellite.
+    node oslo  python3 examples/router.py --via sat --send 0 perth 30 --send 1 perth 5
+    node sat   python3 examples/router.py
+    node perth python3 examples/router.py --via sat --send 4 oslo 30 --send 13 oslo 30
+
+    contact oslo sat  from 2  to 4  delay 1
+    contact sat perth from 10 to 12 delay 2
+    contact oslo sat  from 18 to 20 delay 1
+
+From this folder, build the harness and run that plan:
 
     stet build
     tmp/main examples/relay.plan
 
-That example needs Python 3, and prints:
+It prints this report:
 
     The rehearsal finished at tick 21.
 
@@ -17,24 +31,25 @@ That example needs Python 3, and prints:
     Bundles: 4 created, 2 delivered, 1 held, 1 dropped
     Delivery time in ticks: shortest 12, mean 13.5, longest 15
 
-TOOK is the ticks from creation to delivery, RETURNS counts sends over a closed or full link, and `[2-3]` is a hop that was sent at tick 2 and arrives at tick 3.
+Each bundle has a row. TOOK is the ticks from its creation to its delivery, and RETURNS counts its sends over a closed or full link. In a route, `[2-3]` is a hop that was sent at tick 2 and arrives at tick 3.
 
-`--deadline 500ms` sets the real time that the nodes have to acknowledge each tick. It's 10s by default, and at tick 0 it includes their start-up. The exit code is 0 if the rehearsal finished, 1 if a node stopped it, 2 if the plan or an option is wrong, and 3 if the report couldn't be written.
+There are two options:
+- `--deadline 500ms` sets the real time that the nodes have to acknowledge each tick. It's 10s by default, and at tick 0 it includes their start-up.
+- `--max-answer BYTES` sets the longest line that a node may print, with its newline. It's 64,000,000 by default. The harness may hold that much for each node, so lower it for a constellation of hundreds.
 
-**The harness's own reading takes real time.** So huge answers, or floods of output from many nodes, can use up a short deadline or the time to exit, and a node that did nothing wrong is then named.
+The exit code is 0 if the rehearsal finished, 1 if a node stopped it, 2 if the plan or an option is wrong, and 3 if the report couldn't be written.
 
-After Ctrl-C, SIGTERM or SIGHUP, the nodes are stopped and the report covers the ticks so far, however long it takes to prepare or write. The harness then ends by that signal. **A second Ctrl-C may end it at once, without a report.**
+## Writing a plan
+A plan needs a line for each node, and one for each contact, which is a time when two nodes can talk:
 
-## The plan
-    # node NAME PROGRAM [ARGUMENT...]
-    node oslo python3 examples/router.py --send 0 sat 30
-    node sat  python3 examples/router.py
+    node NAME PROGRAM [ARGUMENT...]
+    contact NODE NODE from TICK to TICK delay TICKS
 
-    contact oslo sat from 2 to 4 delay 1
+A contact works both ways, and includes its first and last ticks. Two contacts for one pair of nodes can't overlap. The clock runs from tick 0 to the latest tick at which a bundle could arrive. In the example that's 21, since the last contact ends at 20 and has a delay of 1. A plan may also give [rates and storage](#congestion), and [take a node offline](#taking-a-node-offline).
 
-A contact works both ways, and includes its first and last ticks. Two contacts for one pair of nodes can't overlap. A plan may also give [rates and storage](#congestion), and [take a node offline](#taking-a-node-offline). The clock runs from tick 0 to the latest tick at which a bundle could arrive, which here is 5.
+Words are quoted as in a shell, but nothing is expanded, and `#` begins a comment. Lines end in LF or CR LF. Any other carriage return makes the plan wrong, even in a comment or in quotes, unless it's the plan's last byte.
 
-Lines end in LF or CR LF. Any other carriage return makes the plan wrong, even in a comment or in quotes, unless it's the plan's last byte. Words are quoted as in a shell, but nothing is expanded. Programs start in the current folder with your rights, so **trust a plan as you would a script.**
+Programs start in the current folder with your rights, so **trust a plan as you would a script.**
 
 ## Writing a node
 At each tick a node reads one line of JSON on standard input:
@@ -49,21 +64,28 @@ It answers with one line on standard output, and flushes it. Only `ack` is requi
 - `send` hands over a bundle that the node holds, with any text as its `payload`. It's in the neighbor's `arrived` the link's delay later. If the link is closed or full, the same entry is in the sender's `returned` at the next tick, and the sender can't send or drop it before then.
 - `drop` gives up a bundle that the node holds, with an optional `reason`.
 
-A bundle is delivered when it arrives at its destination, and goes no further. It has arrived once it's in a node's message, even if that node has exited or fails in that tick.
+A bundle has arrived once it's in a node's message, even if that node has exited or fails in that tick. If the node is its destination, it's delivered and goes no further. Otherwise the node holds it. A tick's answers are carried out in the plan's order of nodes, whichever node answered first.
 
-A node should exit when its input ends. Whatever it prints after its own acknowledgement of the last tick, such as a summary, is ignored, however long it is and even if other nodes are still working. If it then fails, or hasn't exited within the deadline's time of the last tick's end, the report notes that under "After that", and the exit code is still 0.
+A node can log to standard error, which is the harness's own. [examples/router.py](examples/router.py) is a whole node, which keeps within rates and storage.
 
-Up to that acknowledgement, the rehearsal stops, and the report names the node, if it misses the deadline, exits early, prints anything else on standard output, reuses an id, sends or drops a bundle that it doesn't hold, or holds more than its storage. It also stops if a line, with its newline, is longer than `--max-answer BYTES`, which is 64,000,000 by default. The harness may hold that much for each node, so lower it for a constellation of hundreds.
+## How a rehearsal ends
+**It finishes** once every node has acknowledged the last tick. The nodes' input then ends, and they should exit. Whatever a node prints after its own acknowledgement of the last tick, such as a summary, is ignored, however long it is and even if other nodes are still working. If it then fails, or hasn't exited within the deadline's time of the last tick's end, the report notes that under "After that", and the exit code is still 0.
 
-When the harness stops a node, it sends SIGTERM, and SIGKILL a second later. Only a node that has stopped reading, and left its input pipe full, is killed without that warning.
+**A node stops it,** and is named in the report, by doing any of these up to that acknowledgement:
+- It misses the deadline, or exits early.
+- It prints anything but its answers on standard output, or a line that's longer than `--max-answer`.
+- It reuses an id, or sends or drops a bundle that it doesn't hold.
+- It holds more than its storage.
 
-A node can log to standard error, which is the harness's own. **A paused reader of standard error, such as a pager, holds up a node that logs,** which may then miss the deadline.
+**You interrupt it** with Ctrl-C, SIGTERM or SIGHUP. The report then covers the ticks so far, however long it takes to prepare or write, and the harness ends by that signal.
 
-**What a node started is killed as soon as the node exits,** so a logger such as `2> >(tee log)` can lose a crashing node's last lines. Write the log straight to a file instead:
+However it ends, the nodes that are still running get SIGTERM, and SIGKILL a second later. Only a node that has stopped reading, and left its input pipe full, is killed without that warning.
 
-    node sat sh -c 'exec python3 examples/router.py 2> sat.log'
-
-[examples/router.py](examples/router.py) is a whole node, which keeps within rates and storage.
+### Things to watch for
+- **A second Ctrl-C may end the harness at once, without a report.**
+- **The harness's own reading takes real time.** So huge answers, or floods of output from many nodes, can use up a short deadline or the time to exit, and a node that did nothing wrong is then named.
+- **A paused reader of standard error, such as a pager, holds up a node that logs,** which may then miss the deadline.
+- **What a node started is killed as soon as the node exits,** so a logger such as `2> >(tee log)` can lose a crashing node's last lines. Write the log straight to a file instead, as in `node sat sh -c 'exec python3 examples/router.py 2> sat.log'`.
 
 ## Congestion
 Bundles can have sizes, contacts can have rates, and nodes can have storage. Each is a whole number of bytes from 1 to 1,000,000,000,000, written without commas. This is examples/congested.plan:
@@ -124,35 +146,26 @@ Once the node is back, its contacts are as the plan gives them, even one that be
 
 A line for an unknown node, one that ends before it begins, or one of any other form makes the plan wrong. Ticks are written as in a contact.
 
-## What's proved, and what's tested
-Proved, for every plan and whatever the nodes answer:
-- **The plan.** A plan that's accepted has no two contacts that overlap, and each joins two of its nodes. So an open link has one delay and at most one rate, and those are both what a node is told and what its bundles get.
-- **The clock.** Every node is told of every tick, once and in order, until the rehearsal ends. None is told of a tick until every node has acknowledged the one before. A rehearsal only counts as finished once every node has acknowledged its last tick.
-- **Messages.** A node's message has its storage, if it has any, and the links that are open for it, and no others. Each bundle that's due is in just one message, the right node's, and no other bundle is in any. An arrival has the size that its create gave, or none if it gave none.
-- **Delays.** A bundle only crosses a contact that was open at the tick it was sent. It's in the neighbor's message, with its payload, exactly the delay later. If the link was closed or full, it's back in its sender's at the next tick. Both hold unless the rehearsal ends first.
-- **Rates.** The sizes of the bundles that are put on a link in one tick, in one direction, never add up to more than its rate. A send over an open link comes back just when it doesn't fit in the room that's left, and is then marked as full.
-- **Offline nodes.** A link is open just when its nodes have a contact and both are online. So an offline node has no links, and is in no other node's. A send from it or to it is never put on a link, and comes back without being marked as full. A bundle that was already on a link still reaches it.
-- **Storage.** A rehearsal never goes on to another tick, or finishes, with a node's load above its storage. A node is blamed for its load just when it acknowledged the tick and is then above its storage. That load is the total size of the bundles that it holds.
-- **Requests.** Each create, send and drop in an acknowledgement is carried out, in the plan's order of nodes, or else is refused. It's refused just when the id is taken, or the node doesn't have the bundle. That stops the rehearsal, and the node is blamed. Nothing else creates, sends or drops a bundle.
-- **No bundle vanishes.** However the rehearsal ends, each bundle that was created is still on record. Its route is unbroken, a delivery or a drop is final, and none is still on a link at the last tick.
-- **Faults.** Unless the harness is interrupted, a node that doesn't acknowledge a tick, or whose answer is wrong, stops the rehearsal and is blamed. Only a fault or an interruption ends a rehearsal early. A node is only blamed for what the harness recorded of it, but whether it really was late, or had exited, is only tested.
-- **The last tick.** A node's acknowledgement of it is final. After that, the node can only be blamed for a refused request in it, or for its load. If every node acknowledges it, no request is refused and no load is above its storage, the rehearsal finishes.
-- **The report.** Its bundle table has one row for each bundle, with that bundle's id and fate, and the totals count each bundle under just one fate. Unless a signal ends the command first, it prints that report or else exits with 3. It exits with 0 after a rehearsal only if that finished.
+## What's proved, and what's only tested
+What's proved holds for every plan, whatever the nodes answer. The proofs stop at the pipes: a node counts as told once its line is queued for it, whether or not it reads it, and as having acknowledged once a line from it has been parsed. They say nothing of speed, and don't rule out a panic, running out of memory, or a wait that never ends.
 
-The proofs stop at the pipes. A node counts as told once its line is queued for it, whether or not it reads it, and as having acknowledged once a line from it has been parsed. The proofs say nothing of speed, and don't rule out a panic, running out of memory, or a wait that never ends. These are only tested:
-- That the plan is read as it was written, and the JSON in both directions.
-- That rates and loads count a bundle at the size that its create gave, or at 1 if it gave none.
-- Which tick is the last. It's only proved to be late enough for every bundle on a link to arrive.
-- The pipes, the limit on a line's length, starting and stopping the processes, and noticing that one has exited.
-- That a node that keeps reading gets SIGTERM and its second of grace, however the rehearsal ends.
-- That there's a whole report after Ctrl-C, SIGTERM or SIGHUP. It's only proved that the harness asks to catch those, with no time limit, from before the nodes start until the report is written.
-- That a send doesn't get much slower because other links are open.
-- That the deadline is neither early nor late, and that suspending the harness doesn't get a node blamed.
-- That what a node prints after its last acknowledgement isn't kept in memory, doesn't make another node's answer late, and leaves the report as it was.
-- The report's words and layout: how each fate and total is written, the routes and times, and the lines that name the nodes that are blamed.
-- The tables of links and storage, with all their figures.
-- That messages and reports say nothing of congestion unless there are sizes, rates or storage.
-- That `offline` lines add nothing to messages or reports, and don't change the last tick.
-- That the whole report is the same whichever node answers first. It's only proved that one node's line can't affect another's answer, and that answers are carried out in the plan's order. If a node prints an extra line before its last acknowledgement, the report can depend on when that's read.
+### Proved
+- **The clock waits for every node.** Each node is told of each tick, once and in order, and only after they've all acknowledged the one before. A rehearsal only finishes once they've all acknowledged the last.
+- **Each message has what it should.** It has the node's open links, its storage and the bundles that are due for it, and no other links or bundles.
+- **Bundles follow the plan.** A bundle only crosses a contact that's open when it's sent, between two nodes that are online. It arrives exactly the delay later, with its payload and size, or comes back at the next tick if the link was closed or full. Only the rehearsal's end can prevent that.
+- **No bundle vanishes.** Each one stays on record with an unbroken route, and has one row in the report. Only a node's own request creates, sends or drops one, and a delivery or a drop is final.
+- **Limits are kept.** No link carries more than its rate, and an open link returns only what doesn't fit. A rehearsal never goes on, or finishes, with a node above its storage.
+- **Requests are honored.** Each create, send and drop is carried out, unless the id is taken or the node doesn't have the bundle.
+- **A fault stops the rehearsal, and only its node is blamed.** A fault is a wrong answer, a refused request, too high a load, or no answer in a tick that wasn't interrupted. Nothing else but an interruption ends a rehearsal early, and nothing that follows a node's acknowledgement of the last tick is a fault.
+- **A failure never looks like a success.** After a rehearsal, the exit code is 0 only if it finished and its report was written.
 
-Simulated rehearsals run random plans with random sizes, rates, storage, outages and routing, with processes that fail, with stalls, and with several nodes that do wrong at once. They check the tick order and count the bundles at every step from the nodes' side, and compare the report with one that's worked out from what the nodes said. The scripts in test/ run real processes, and slow/busy.py runs the busiest plans, which take minutes.
+### Only tested
+- **Reading and writing.** Tests check that the plan and the JSON are read as they were written, that messages are written correctly, and that the clock stops at the right tick.
+- **Processes and time.** Tests check starting and stopping the nodes, their second of grace, and the limit on a line. They also check that the deadline comes on time, and that a node that's blamed really was late or had exited, even if the harness was suspended.
+- **The report.** Its wording, routes, times and tables of links and storage are only tested. So is that it's whole after a signal, and that it's the same whichever node answers first. If a node prints an extra line before its last acknowledgement, the report can depend on when that's read.
+- **Sizes and outages.** Tests check that rates and loads count each bundle at its size, or at 1 if it has none. They also check that messages and reports only mention congestion if there are sizes, rates or storage, and never mention an `offline` line.
+- **Speed and memory.** Tests check that a send isn't much slower because other links are open, and that what a node prints after the last tick isn't kept and doesn't make another node late.
+
+Many of the tests are simulated rehearsals, with random plans and routing, failing processes, stalls, and several nodes that do wrong at once. They check the order of ticks, count the bundles at every step, and compare the report with one that's worked out from what the nodes said. The scripts in test/ run real processes.
+
+`stet prove --thorough` checks the proofs, and `stet prove --list-claims` gives their exact terms. `stet test --thorough --scripts` runs every test but slow/busy.py, which has the busiest plans and takes minutes.
