@@ -41,7 +41,7 @@ These are the ones that neither SPEC.md nor README.md gives.
 
 ### Signals
 - Nodes are stopped in three steps, and each signal also goes to what the node started.
-  1. A node whose input pipe is full has a second to make room in it, and the others wait for that. If it makes none, it gets SIGKILL with no SIGTERM, so that it can't act on part of a message. A pipe only gets room a page at a time, so that includes a node that reads less than about 4 KB a second.
+  1. A node whose input pipe is full has a second to make room in it, and the others wait for that. If it makes none, and part of its message is still unwritten, it gets SIGKILL with no SIGTERM, so that it can't act on the part that it has. A pipe only gets room a page at a time, so that includes a node that reads less than about 4 KB a second.
   2. The others have a tenth of a second to get through their latest message. What they answer to it is ignored.
   3. They get SIGTERM, even partway through a long message, whose rest is still written during their second of grace.
 - A signal that comes while the nodes are starting lets them all start, and then interrupts tick 0.
